@@ -1,0 +1,71 @@
+// Arithmetic in GF(256), the field whose elements are bytes. Adding and subtracting are both `^`.
+
+pub const order = 256
+
+// The bytes in one vector. Bulk operations take whole blocks, so that they have no scalar tail.
+pub const block_size = 32
+
+// The field's modulus is x^8 + x^4 + x^3 + x^2 + 1, and these are its low eight bits.
+const modulus: u8 = 0x1d
+
+// One factor's products with each value of a byte's low and high nibbles. Tables this small are
+// read for a whole block by one shuffle.
+data Products { low: [u8; 16], high: [u8; 16] }
+
+const products: [Products; order] = product_table()
+const inverses: [u8; order] = inverse_table()
+
+pub inline fn multiply(a: u8, b: u8) -> u8 { products[a].low[b & 15] ^ products[a].high[b >> 4] }
+
+pub inline fn divide(a: u8, b: u8) -> u8 {
+  require b != 0
+
+  multiply(a, inverses[b])
+}
+
+// Adds factor * source[i] to each target[i].
+pub inline fn add_scaled(edit target: [u8], source: [u8], factor: u8) {
+  require source.size == target.size, target.size % block_size == 0
+
+  low = products[factor].low
+  high = products[factor].high
+  for block in 0..target.size / block_size {
+    at = block * block_size
+    var lanes = [u8(0); block_size]
+    for k in 0..block_size { lanes[k] = source[at + k] }
+    for k in 0..block_size { lanes[k] = low[lanes[k] & 15] ^ high[lanes[k] >> 4] }
+    for k in 0..block_size { target[at + k] ^= lanes[k] }
+  }
+}
+
+// Multiplies without a table, so that each lane of a vector can have a factor of its own.
+inline fn multiply_by_bits(a: u8, b: u8) -> u8 {
+  var product: u8 = 0, bits = b
+  for _ in 0..8 {
+    product = (product +% product) ^ (if product >= 0x80 { modulus } else { 0 })
+    product ^= if bits >= 0x80 { a } else { 0 }
+    bits = bits +% bits
+  }
+
+  product
+}
+
+fn product_table() -> [Products; order] {
+  var all = [Products { low: [0; 16], high: [0; 16] }; order]
+  for factor in 0..order {
+    for nibble in 0..16 {
+      all[factor].low[nibble] = multiply_by_bits(u8(factor), u8(nibble))
+      all[factor].high[nibble] = multiply_by_bits(u8(factor), u8(nibble * 16))
+    }
+  }
+
+  all
+}
+
+// The powers of 2 run through every element but 0, and 2^255 is 1.
+fn inverse_table() -> [u8; order] {
+  var powers_of_two = [u8(1); order], all = [u8(0); order]
+  for n in 1..order { powers_of_two[n] = multiply_by_bits(powers_of_two[n - 1], 2) }
+  for n, power in powers_of_two { all[power] = powers_of_two[order - 1 - n] }
+  all
+}

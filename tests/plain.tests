@@ -1,0 +1,21 @@
+// Slow and obvious versions for the tests to compare with. Nothing here calls the package.
+
+// Long multiplication without carries, and then long division by the field's modulus.
+pub fn multiply(a: u8, b: u8) -> u8 {
+  var product = 0
+  for bit in 0..8 {
+    if ((b >> bit) & 1) == 1 { product ^= Int(a) << bit }
+  }
+
+  for bit in reverse 8..15 {
+    if ((product >> bit) & 1) == 1 { product ^= 0x11d << (bit - 8) }
+  }
+
+  u8(product)
+}
+
+pub fn evaluate(coefficients: [u8], x: u8) -> u8 {
+  var value: u8 = 0
+  for coefficient in reverse coefficients { value = multiply(value, x) ^ coefficient }
+  value
+}
