@@ -19,3 +19,15 @@ pub fn evaluate(coefficients: [u8], x: u8) -> u8 {
   for coefficient in reverse coefficients { value = multiply(value, x) ^ coefficient }
   value
 }
+
+// The tag that README.md describes.
+pub fn tag(number: Int, symbol_count: Size, max_number: Int) -> List<u8> {
+  var coefficients: List<u8> = [1], rest = number, room = max_number
+  while room > 0 or coefficients.size < 3 {
+    coefficients.insert(0, u8(rest % 256))
+    rest /= 256
+    room /= 256
+  }
+
+  List.filled_by(symbol_count, x => evaluate(coefficients, u8(x)))
+}

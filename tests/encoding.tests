@@ -1,0 +1,30 @@
+import codec
+import eartag { Format }
+import random
+import ./plain
+
+// Tags stay in ears for years, so this must never change. It was worked out by another program.
+test "a known number has a known tag" {
+  expect codec.hex(Format(16).encode(826_012_345_600_123)) == "02d3c72ddcf0ad99da8b349e31a43b76"
+}
+
+test "a tag holds the values of its number's polynomial" (seed: u32) {
+  var rng = random.new(seed)
+  format = Format(9 + rng.below(248), Int.max_value() >> rng.below(64))
+  for number in [0, Int(rng.next() >> 1) & format.max_number, format.max_number] {
+    expect format.encode(number) == plain.tag(number, format.symbol_count, format.max_number)
+  }
+}
+
+test "a number outside the format is refused" {
+  number = each(-1, 1000, Int.min_value(), Int.max_value())
+  expect Format(16, max_number: 999).encode(number) fails :number_out_of_range(999)
+}
+
+test "a format needs more symbols than its numbers have bytes, and at most 256" {
+  expect Format(each(Int.min_value(), 0, 7)) fails :too_few_symbols(8)
+  expect Format(8).symbol_count == 8 and Format(256).symbol_count == 256
+  expect Format(257) fails :too_many_symbols
+  expect Format(2, max_number: 0) fails :too_few_symbols(3)
+  expect Format(64, max_number: -1) fails :negative_max_number
+}
