@@ -5,6 +5,8 @@ pub const order = 256
 // The bytes in one vector. Bulk operations take whole blocks, so that they have no scalar tail.
 pub const block_size = 32
 
+pub type Block = [u8; block_size]
+
 // The field's modulus is x^8 + x^4 + x^3 + x^2 + 1, and these are its low eight bits.
 const modulus: u8 = 0x1d
 
@@ -23,18 +25,45 @@ pub inline fn divide(a: u8, b: u8) -> u8 {
   multiply(a, inverses[b])
 }
 
+pub inline fn load(bytes: [u8], at: Size) -> Block {
+  require at + block_size <= bytes.size
+
+  var lanes = [u8(0); block_size]
+  for k in 0..block_size { lanes[k] = bytes[at + k] }
+  lanes
+}
+
+pub inline fn scaled(block: Block, factor: u8) -> Block {
+  low = products[factor].low
+  high = products[factor].high
+  var lanes = [u8(0); block_size]
+  for k in 0..block_size { lanes[k] = low[block[k] & 15] ^ high[block[k] >> 4] }
+  lanes
+}
+
 // Adds factor * source[i] to each target[i].
 pub inline fn add_scaled(edit target: [u8], source: [u8], factor: u8) {
   require source.size == target.size, target.size % block_size == 0
 
-  low = products[factor].low
-  high = products[factor].high
   for block in 0..target.size / block_size {
     at = block * block_size
-    var lanes = [u8(0); block_size]
-    for k in 0..block_size { lanes[k] = source[at + k] }
-    for k in 0..block_size { lanes[k] = low[lanes[k] & 15] ^ high[lanes[k] >> 4] }
+    lanes = scaled(load(source, at), factor)
     for k in 0..block_size { target[at + k] ^= lanes[k] }
+  }
+}
+
+// Multiplies each target[i] by factors[i] - offset.
+pub inline fn multiply_each(edit target: [u8], factors: [u8], offset: u8 = 0) {
+  require factors.size >= target.size, target.size % block_size == 0
+
+  for block in 0..target.size / block_size {
+    at = block * block_size
+    var lanes = load(factors, at)
+    for k in 0..block_size {
+      lanes[k] = multiply_by_bits(target[at + k], lanes[k] ^ offset)
+    }
+
+    for k in 0..block_size { target[at + k] = lanes[k] }
   }
 }
 

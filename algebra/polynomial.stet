@@ -39,6 +39,24 @@ pub fn roots(coefficients: [u8]) -> List<u8> {
   found
 }
 
+// Multiplies the polynomial by x - root. Its last coefficient has to be zero, to make room.
+pub inline fn add_root(edit coefficients: [u8], root: u8) {
+  require coefficients.size % block_size == 0
+
+  var carry: u8 = 0
+  for block in 0..coefficients.size / block_size {
+    at = block * block_size
+    lanes = field.load(coefficients, at)
+    var product = field.scaled(lanes, root)
+    for k in 0..block_size {
+      product[k] ^= if k == 0 { carry } else { lanes[k - 1] }
+    }
+
+    for k in 0..block_size { coefficients[at + k] = product[k] }
+    carry = lanes[block_size - 1]
+  }
+}
+
 fn power_table() -> [[u8; order]; max_degree + 1] {
   var all = [[u8(1); order]; max_degree + 1]
   for n in 1..=max_degree {

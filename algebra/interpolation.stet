@@ -1,0 +1,122 @@
+// The first half of Sudan's algorithm, which fits a polynomial Q(x, y) through the observed points.
+//
+// This is Kötter's method. It keeps one polynomial for each power of y that could lead Q, and makes
+// them all pass through one point after another, raising the degree of just one each time.
+
+import ./bivariate { Bivariate, Weight, row_size }
+import ./field { block_size, order }
+import ./polynomial
+
+// A fit has more terms than points, by at most one for each power of y.
+const max_terms = order + block_size
+
+// One of the polynomials that are being fitted. Its cells start with its coefficients, in a run for
+// each power of y that's just long enough for the degree bound. After those come its values at the
+// points that are left. Both parts are linear in the polynomial, so one vector pass updates them,
+// and nothing ever has to be evaluated.
+data Partial { weighted_degree: Int, cells: [u8; max_terms + order] }
+
+// The least weighted degree that allows more terms than there are points, so that a fit must exist.
+pub fn degree_bound(point_count: Size, weight: Weight) -> Size {
+  require point_count <= order
+
+  var degree: Size = 0, terms = 1
+  while terms <= point_count {
+    degree += 1
+    terms += degree / weight + 1
+  }
+
+  degree
+}
+
+// Returns a Q that isn't zero, has Q(x, ys[x]) = 0 wherever there's a ys[x], and whose weighted
+// degree is within the bound for that many points.
+pub simd fn fit(ys: [u8?], weight: Weight) -> Bivariate {
+  require ys.size <= order
+
+  bound = degree_bound(ys.count(y => y is not none), weight)
+  starts = run_starts(bound, weight)
+  values_at = starts[starts.size - 1].round_up(block_size)
+  var partials = powers_of_y(ys, weight, starts, values_at)
+
+  // Going backward keeps the cells that still matter together at the front.
+  for x, y in reverse ys {
+    if y is none { continue }
+    at = values_at + x
+    lowest = lowest_that_misses(partials, at) else continue
+    live = (at + 1).round_up(block_size)
+    for index in 0..partials.size {
+      if index == lowest { continue }
+      partials.edit_two(index, lowest, (edit other, edit pivot) => {
+        factor = field.divide(other.cells[at], pivot.cells[at])
+        field.add_scaled(edit other.cells[..live], pivot.cells[..live], factor)
+      })
+    }
+
+    // One that passes the bound can't be the answer, and would never be added to one within it.
+    if partials[lowest].weighted_degree == bound {
+      _ = partials.remove(lowest)
+    } else {
+      partials[lowest].add_root(u8(x), values_at)
+    }
+  }
+
+  best = partials.min_by(partial => partial.weighted_degree) else panic("no fit within the bound")
+  var rows = List.filled(starts.size - 1, [u8(0); row_size])
+  for j in 0..rows.size {
+    run = best.cells[starts[j]..starts[j + 1]]
+    rows[j][..run.size].copy_from(run)
+  }
+
+  Bivariate { rows }
+}
+
+// Where each run of coefficients starts in a Partial's cells, and then where the last one ends.
+fn run_starts(bound: Size, weight: Weight) -> List<Size> {
+  var starts = List<Size>.filled(bound / weight + 2, 0)
+  for j in 0..starts.size - 1 { starts[j + 1] = starts[j] + bound - weight * j + 1 }
+  starts
+}
+
+// The polynomials 1, y, y^2 and so on, which the fit starts from.
+inline fn powers_of_y(ys: [u8?], weight: Weight, starts: [Size], values_at: Size) -> List<Partial> {
+  size = ys.size.round_up(block_size)
+
+  // Where there's no point, the values are never looked at.
+  var factors = [u8(0); order], values = [u8(1); order]
+  for x, y in ys { factors[x] = y else 0 }
+
+  blank = Partial { weighted_degree: 0, cells: [0; max_terms + order] }
+  var partials = List.filled(starts.size - 1, blank)
+  for j, edit partial in partials {
+    partial.weighted_degree = weight * j
+    partial.cells[starts[j]] = 1
+    partial.cells[values_at..values_at + size].copy_from(values[..size])
+    field.multiply_each(edit values[..size], factors)
+  }
+
+  partials
+}
+
+// Of the polynomials whose value in this cell isn't zero, finds the one with the lowest leading
+// term. They stay in order of their leading power of y, which breaks ties.
+inline fn lowest_that_misses(partials: [Partial], at: Size) -> Size? {
+  var lowest: Size? = none, least_degree = Int.max_value()
+  for index, partial in partials {
+    if partial.cells[at] != 0 and partial.weighted_degree < least_degree {
+      lowest = index
+      least_degree = partial.weighted_degree
+    }
+  }
+
+  lowest
+}
+
+// Multiplies the polynomial by x - root. Only its values at points below the root are kept.
+inline fn Partial.add_root(edit self, root: u8, values_at: Size) {
+  // Below the degree bound, each run ends in a zero, so all of them can be shifted as one.
+  polynomial.add_root(edit @cells[..values_at], root)
+  size = Int(root).round_up(block_size)
+  field.multiply_each(edit @cells[values_at..values_at + size], polynomial.powers[1], root)
+  @weighted_degree += 1
+}
