@@ -3,6 +3,9 @@
 // A term x^i y^j has the weighted degree i + weight * j. That's the degree that it has once y is
 // replaced by a polynomial in x whose degree is the weight.
 
+import ./field
+import ./polynomial
+
 // A number has two to eight bytes, which make a polynomial of degree 1 to 7.
 pub type Weight = Int where 1 <= it <= 7
 
@@ -12,3 +15,63 @@ pub const row_size = 64
 
 // rows[j][i] is the coefficient of x^i y^j.
 pub data Bivariate { rows: List<[u8; row_size]> }
+
+// The second half of Sudan's algorithm. Returns the coefficients of every f of degree up to the
+// weight for which Q(x, f(x)) is zero. Others can come too, since the search only rules out what it
+// must, but there are never more in all than Q's degree in y.
+//
+// Q can't be zero, and its weighted degree has to be below row_size.
+pub fn Bivariate.possible_roots(take self, weight: Weight) -> List<List<u8>> {
+  var coefficients = List.filled(weight + 1, u8(0)), found = List<List<u8>>()
+  @search(0, edit coefficients, edit found)
+  found
+}
+
+// Roth and Ruckenstein's search. If f = c + x g is a root of Q, then c is a root of Q(0, y), and g
+// is a root of Q(x, c + x y). So each level of the recursion finds one more coefficient.
+fn Bivariate.search(edit self, known: Size, edit coefficients: [u8], edit found: List<List<u8>>) {
+  require known < coefficients.size
+  decreases coefficients.size - known
+
+  @divide_out_x()
+  for root in polynomial.roots(@rows.map(row => row[0])) {
+    coefficients[known] = root
+    if known + 1 == coefficients.size {
+      found.push(copy coefficients)
+    } else {
+      var rest = @substituted(root)
+      rest.search(known + 1, edit coefficients, edit found)
+    }
+  }
+}
+
+// Divides by x as often as it goes. That changes no root, and leaves a Q(0, y) that isn't zero.
+fn Bivariate.divide_out_x(edit self) {
+  var power: Size = 0
+  while @rows.all(row => row[power] == 0) { power += 1 }
+  for edit row in @rows {
+    var padded = [u8(0); 2 * row_size]
+    padded[..row_size].copy_from(row)
+    row.copy_from(padded[power..power + row_size])
+  }
+}
+
+// Returns Q(x, c + x y). Its weighted degree, for a weight that's one less, is no more than Q's. So
+// the rows have room for as many substitutions as the weight.
+simd fn Bivariate.substituted(self, c: u8) -> Bivariate {
+  var rows = copy @rows
+
+  // Repeated synthetic division replaces y by y + c.
+  for done in 0..rows.size {
+    for j in reverse done + 1..rows.size { field.add_scaled(edit rows[j - 1], rows[j], c) }
+  }
+
+  // Replacing y by x y multiplies row j by x^j.
+  for j, edit row in rows {
+    var padded = [u8(0); 2 * row_size]
+    padded[row_size..].copy_from(row)
+    row.copy_from(padded[row_size - j..2 * row_size - j])
+  }
+
+  Bivariate { rows }
+}
