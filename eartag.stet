@@ -1,8 +1,12 @@
-// Encodes animal numbers for ear tags.
+// Encodes animal numbers for ear tags, and reads tags that are too worn for ordinary correction.
+//
+// A tag is a Reed-Solomon codeword. Reading it by Sudan's algorithm gives a shortlist of every
+// number whose tag agrees with enough of the symbols, even if most of them are wrong.
 
 pub module
 
 import ./algebra/field
+import ./algebra/interpolation
 import ./algebra/polynomial
 
 // The largest number of 15 digits, which is how an ISO 11784 animal number is written.
@@ -16,6 +20,8 @@ pub type Problem =
   | too_few_symbols(least: Int)
   | too_many_symbols
   | number_out_of_range(max_number: Int)
+  | wrong_reading_size(expected: Int)
+  | threshold_too_low(lowest: Int)
 
 pub Problem is Shown {
   fn text(self) -> Text {
@@ -24,6 +30,8 @@ pub Problem is Shown {
       :too_few_symbols(least) => "a tag for these numbers needs at least {least} symbols"
       :too_many_symbols => "a tag can have at most {max_symbol_count} symbols"
       :number_out_of_range(max_number) => "an animal number has to be from 0 to {max_number}"
+      :wrong_reading_size(expected) => "a reading needs an entry for each of {expected} symbols"
+      :threshold_too_low(lowest) => "this reading needs a threshold of at least {lowest}"
     }
   }
 }
@@ -34,6 +42,16 @@ pub type Format {
   pub readonly max_number: Int,
   number_bytes: Size,
 } where 2 <= number_bytes <= 8 and number_bytes < symbol_count <= max_symbol_count
+
+// A number that a reading could have come from. Its agreement is how many symbols of its tag were
+// read.
+pub data Candidate { number: Int, agreement: Size }
+
+// The candidates that meet a threshold. The best agreement comes first, and then the lowest number.
+pub type Shortlist { pub readonly threshold: Int, pub readonly candidates: List<Candidate> }
+  claim every number: Int {
+    @candidates.count(candidate => candidate.number == number) <= 1
+  }
 
 // Describes tags of symbol_count symbols, for the numbers from 0 to max_number.
 pub fn Format.new(symbol_count: Int, max_number: Int = iso_max_number) -> Format fails Problem {
@@ -61,6 +79,76 @@ pub fn Format.encode(self, number: Int) -> List<u8> fails Problem {
   @symbols(u64(number))
 }
 
+// The agreement that a shortlist asks for by default. It's high enough for any reading.
+pub fn Format.threshold(self) -> Size { @threshold_for(@symbol_count) }
+
+// The lowest threshold that can be stated for a reading. It falls as more symbols are unreadable.
+pub fn Format.lowest_threshold(self, reading: [u8?]) -> Size fails Problem {
+  if reading.size != @symbol_count { fail :wrong_reading_size(@symbol_count) }
+  @threshold_for(reading.count(symbol => symbol is not none))
+}
+
+// Lists every number whose tag agrees with the reading in at least threshold places, and no other.
+// The reading has an entry for each position, which is none if that symbol couldn't be read.
+pub fn Format.shortlist(self, reading: [u8?], threshold: Int? = none) -> Shortlist fails Problem {
+  spec readable = reading.count(symbol => symbol is not none)
+
+  claim succeeds
+    == (reading.size == @symbol_count and (threshold else @threshold()) >= @threshold_for(readable))
+  claim if succeeds { result.threshold == (threshold else @threshold()) }
+  claim if succeeds {
+    every candidate in result.candidates {
+      0 <= candidate.number <= @max_number
+        and candidate.agreement == agreement(@symbols(u64(candidate.number)), reading)
+        and candidate.agreement >= result.threshold
+    }
+  }
+
+  stated = threshold else @threshold()
+  lowest = @lowest_threshold(reading)
+  if stated < lowest { fail :threshold_too_low(lowest) }
+
+  numbers = @possible_numbers(reading)
+  var candidates = List<Candidate>()
+  for at, number in numbers {
+    invariant every earlier in candidates {
+      earlier.number >= 0 and numbers[..at].has(u64(earlier.number))
+    }
+
+    if number > u64(@max_number) { continue }
+    candidate = Candidate { number: Int(number), agreement: agreement(@symbols(number), reading) }
+    if candidate.agreement >= stated { candidates.push(candidate) }
+  }
+
+  candidates.sort_by(candidate => (-candidate.agreement, candidate.number))
+  Shortlist { threshold: stated, candidates }
+}
+
+// If f agrees with the reading at more points than the degree bound, then Q(x, f(x)) has more roots
+// than its degree. So it's zero, and f is found. The threshold is also kept above the number's
+// size, since that many symbols fit some number whatever they are.
+fn Format.threshold_for(self, readable: Size) -> Size {
+  max(interpolation.degree_bound(readable, @number_bytes - 1), @number_bytes) + 1
+}
+
+// Sudan's algorithm. Returns every number that meets the lowest threshold, and perhaps a few
+// others.
+fn Format.possible_numbers(self, reading: [u8?]) -> List<u64> {
+  claim every i in 0..result.size { not result[..i].has(result[i]) }
+
+  // Every tag has the same leading term. Taking it off leaves a lower degree to search for.
+  leading_term = polynomial.powers[@number_bytes]
+  points = List.filled_by(reading.size, x => reading[x].map(symbol => symbol ^ leading_term[x]))
+
+  degree = @number_bytes - 1
+  var numbers = List<u64>()
+  for bytes in interpolation.fit(points, degree).possible_roots(degree) {
+    numbers.push_unique(from_big_endian(bytes))
+  }
+
+  numbers
+}
+
 // The number's bytes are a polynomial's coefficients, with a 1 above them.
 //
 // The 1 keeps the polynomial from being a constant, whose tag would look like one that's worn
@@ -70,4 +158,19 @@ pub fn Format.encode(self, number: Int) -> List<u8> fails Problem {
 fn Format.symbols(self, number: u64) -> List<u8> {
   bytes = number.be_bytes()
   polynomial.values(bytes[8 - @number_bytes..] + [1], @symbol_count)
+}
+
+fn from_big_endian(bytes: [u8]) -> u64 {
+  var number: u64 = 0
+  for byte in bytes { number = (number << 8) | byte }
+  number
+}
+
+fn agreement(tag: [u8], reading: [u8?]) -> Size {
+  require tag.size == reading.size
+  claim result == range_list(0, tag.size).count(at => reading[at] == some(tag[at]))
+
+  var count: Size = 0
+  for at, symbol in tag { count += Int(reading[at] == symbol) }
+  count
 }

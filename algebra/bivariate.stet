@@ -40,6 +40,8 @@ fn Bivariate.search(edit self, known: Size, edit coefficients: [u8], edit found:
       found.push(copy coefficients)
     } else {
       var rest = @substituted(root)
+
+      // allow(deep-input): There's one level for each coefficient, so at most eight.
       rest.search(known + 1, edit coefficients, edit found)
     }
   }

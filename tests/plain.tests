@@ -31,3 +31,20 @@ pub fn tag(number: Int, symbol_count: Size, max_number: Int) -> List<u8> {
 
   List.filled_by(symbol_count, x => evaluate(coefficients, u8(x)))
 }
+
+pub fn agreement(symbols: [u8], reading: [u8?]) -> Int {
+  var count = 0
+  for at, observed in reading {
+    if observed is some(symbol) and symbol == symbols[at] { count += 1 }
+  }
+
+  count
+}
+
+// Scans a whole register, in which tags[n] is the tag of n. Returns numbers and their agreements.
+pub fn shortlist(tags: [List<u8>], reading: [u8?], threshold: Int) -> List<(Int, Int)> {
+  List
+    .filled_by(tags.size, number => (Int(number), agreement(tags[number], reading)))
+    .filter(((_, count)) => count >= threshold)
+    .sorted_by(((_, count)) => -count)
+}
