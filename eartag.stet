@@ -5,6 +5,8 @@
 
 pub module
 
+part consignment
+
 import ./algebra/field
 import ./algebra/interpolation
 import ./algebra/polynomial

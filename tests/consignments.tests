@@ -1,0 +1,50 @@
+import eartag { Candidate, Format, Report, Shortlist }
+
+const daisy = Candidate { number: 826_012_345_600_123, agreement: 39 }
+const clover = Candidate { number: 826_012_345_600_007, agreement: 25 }
+const stranger = 372_000_000_000_001
+
+// The shortlist for a reading that starts as Daisy's tag and ends as Clover's.
+fn daisy_or_clover() -> Shortlist {
+  format = Format(64)
+
+  // The two tags have the same first symbol, which counts for both.
+  symbols = format.encode(daisy.number)[..39] + format.encode(clover.number)[39..]
+  var reading = symbols.map(symbol => some(symbol))
+  reading[63] = none
+  format.shortlist(reading)
+}
+
+test "the only candidate on the consignment is identified, and a better one outside is shown" {
+  expect daisy_or_clover().check([stranger, clover.number]) == Report {
+    verdict: :identified(clover.number),
+    on_consignment: [clover],
+    outside_consignment: [daisy],
+  }
+}
+
+test "two candidates on the consignment are ambiguous, though one agrees better" {
+  expect daisy_or_clover().check([clover.number, stranger, daisy.number])
+    == Report { verdict: :ambiguous, on_consignment: [daisy, clover], outside_consignment: [] }
+}
+
+test "an animal that's listed twice is still identified" {
+  expect daisy_or_clover().check([daisy.number, daisy.number]).verdict == :identified(daisy.number)
+}
+
+test "candidates are shown when none is on the consignment" {
+  consignments: List<List<Int>> = [[], [stranger, -1]]
+  for consignment in consignments {
+    expect daisy_or_clover().check(consignment) == Report {
+      verdict: :not_on_consignment,
+      on_consignment: [],
+      outside_consignment: [daisy, clover],
+    }
+  }
+}
+
+test "an unreadable tag isn't identified, even on a truck with one animal" {
+  shortlist = Format(64).shortlist(List<u8?>.filled(64, none))
+  expect shortlist.check([daisy.number])
+    == Report { verdict: :no_candidates, on_consignment: [], outside_consignment: [] }
+}
