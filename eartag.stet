@@ -75,7 +75,9 @@ pub fn Format.new(symbol_count: Int, max_number: Int = iso_max_number) -> Format
 // Returns the symbols to put on an animal's tag.
 pub fn Format.encode(self, number: Int) -> List<u8> fails Problem {
   claim succeeds == (0 <= number <= @max_number)
-  claim if succeeds { result.size == @symbol_count }
+  claim if succeeds {
+    result.size == @symbol_count and result == @symbols(u64(number))
+  }
 
   if not 0 <= number <= @max_number { fail :number_out_of_range(@max_number) }
   @symbols(u64(number))
