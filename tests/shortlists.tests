@@ -113,6 +113,21 @@ test "it gives what scanning a small register does, at every threshold" (seed: u
   }
 }
 
+// Nothing is planted here. On so short a tag, small symbols fit several numbers by chance.
+test "it gives what scanning every two-byte number does" {
+  format = Format(5, 65_535)
+  tags = List.filled_by(65_536, number => plain.tag(number, 5, 65_535))
+  var rng = random.new(3), sizes = Set<Int>()
+  for _ in 0..300 {
+    reading = readable(rng.bytes(5).map(byte => byte % 8))
+    expected = plain.shortlist(tags, reading, format.threshold())
+    expect pairs(format.shortlist(reading)) == expected
+    sizes.add(expected.size)
+  }
+
+  expect sizes.keys().sorted() == [0, 1, 2]
+}
+
 // Hides up to `most` numbers in one reading, each with no more symbols than the lowest threshold.
 fn expect_planted_numbers(format: Format, readable_count: Size, most: Size, edit rng: Rng) {
   positions = shuffled_positions(format.symbol_count, edit rng)
