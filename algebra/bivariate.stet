@@ -16,41 +16,46 @@ pub const row_size = 64
 // rows[j][i] is the coefficient of x^i y^j.
 pub data Bivariate { rows: List<[u8; row_size]> }
 
+// The first coefficients of a possible root, and the polynomial that the rest have to be a root of.
+data Branch { known: List<u8>, rest: Bivariate }
+
 // The second half of Sudan's algorithm. Returns the coefficients of every f of degree up to the
 // weight for which Q(x, f(x)) is zero. Others can come too, since the search only rules out what it
 // must, but there are never more in all than Q's degree in y.
 //
+// This is Roth and Ruckenstein's search. If f = c + x g is a root of Q, then c is a root of
+// Q(0, y), and g is a root of Q(x, c + x y). So each round finds one more coefficient.
+//
 // Q can't be zero, and its weighted degree has to be below row_size.
 pub fn Bivariate.possible_roots(take self, weight: Weight) -> List<List<u8>> {
-  var coefficients = List.filled(weight + 1, u8(0)), found = List<List<u8>>()
-  @search(0, edit coefficients, edit found)
-  found
-}
-
-// Roth and Ruckenstein's search. If f = c + x g is a root of Q, then c is a root of Q(0, y), and g
-// is a root of Q(x, c + x y). So each level of the recursion finds one more coefficient.
-fn Bivariate.search(edit self, known: Size, edit coefficients: [u8], edit found: List<List<u8>>) {
-  require known < coefficients.size
-  decreases coefficients.size - known
-
-  @divide_out_x()
-  for root in polynomial.roots(@rows.map(row => row[0])) {
-    coefficients[known] = root
-    if known + 1 == coefficients.size {
-      found.push(copy coefficients)
-    } else {
-      var rest = @substituted(root)
-
-      // allow(deep-input): There's one level for each coefficient, so at most eight.
-      rest.search(known + 1, edit coefficients, edit found)
+  var branches: List<Branch> = [Branch { known: [], rest: self }], found = List<List<u8>>()
+  for power in 0..=weight {
+    var longer = List<Branch>()
+    for edit branch in branches {
+      branch.rest.divide_out_x()
+      for c in polynomial.roots(branch.rest.rows.map(row => row[0])) {
+        known = branch.known + [c]
+        if power == weight {
+          found.push(known)
+        } else {
+          longer.push(Branch { known, rest: branch.rest.substituted(c) })
+        }
+      }
     }
+
+    branches = longer
   }
+
+  found
 }
 
 // Divides by x as often as it goes. That changes no root, and leaves a Q(0, y) that isn't zero.
 fn Bivariate.divide_out_x(edit self) {
-  var power: Size = 0
-  while @rows.all(row => row[power] == 0) { power += 1 }
+  var power: Size = row_size
+  for row in @rows {
+    if row[..power].find_where(c => c != 0) is some(lower) { power = lower }
+  }
+
   for edit row in @rows {
     var padded = [u8(0); 2 * row_size]
     padded[..row_size].copy_from(row)
