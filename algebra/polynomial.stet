@@ -20,9 +20,9 @@ pub simd fn values(coefficients: [u8], count: Size) -> List<u8> {
   sums
 }
 
-// Returns each root once, in ascending order. The polynomial can't be zero.
+// Returns each root once, in ascending order.
 pub fn roots(coefficients: [u8]) -> List<u8> {
-  require coefficients.size <= max_degree + 1
+  require coefficients.size <= max_degree + 1, coefficients.any(c => c != 0)
 
   degree = coefficients.find_last_where(c => c != 0) else panic("the polynomial is zero")
   if degree == 0 { return [] }
