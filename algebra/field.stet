@@ -1,5 +1,7 @@
 // Arithmetic in GF(256), the field whose elements are bytes. Adding and subtracting are both `^`.
 
+part proofs/field
+
 pub const order = 256
 
 // The bytes in one vector. Bulk operations take whole blocks, so that they have no scalar tail.
@@ -14,19 +16,50 @@ const modulus: u8 = 0x1d
 // read for a whole block by one shuffle.
 data Products { low: [u8; 16], high: [u8; 16] }
 
-const products: [Products; order] = product_table()
+// The build checks each entry, which is how a proof knows what the table holds.
+type ProductTable = [Products; order] where holds_products(it)
+
+const products: ProductTable = product_table()
 const inverses: [u8; order] = inverse_table()
 
-pub inline fn multiply(a: u8, b: u8) -> u8 { products[a].low[b & 15] ^ products[a].high[b >> 4] }
+// What the claims mean by a product: long multiplication without carries, modulo 0x11d.
+pub spec fn times(a: u8, b: u8) -> u8 {
+  opaque
+
+  var product: u16 = 0
+  for bit in 0..8 {
+    if ((b >> bit) & 1) == 1 { product ^= u16(a) <<% bit }
+  }
+
+  for bit in reverse 8..15 {
+    if ((product >> bit) & 1) == 1 { product ^= u16(0x11d) <<% (bit - 8) }
+  }
+
+  u8.wrap(product)
+}
+
+pub inline fn multiply(a: u8, b: u8) -> u8 {
+  claim result == times(a, b)
+
+  proof nibbles_give_product(a, b)
+  products[a].low[b & 15] ^ products[a].high[b >> 4]
+}
 
 pub inline fn divide(a: u8, b: u8) -> u8 {
   require b != 0
+  claim times(result, b) == a
+
+  proof {
+    table_holds_inverse(b)
+    times_associates(a, inverses[b], b)
+  }
 
   multiply(a, inverses[b])
 }
 
 pub inline fn load(bytes: [u8], at: Size) -> Block {
   require at + block_size <= bytes.size
+  claim every k in 0..block_size { result[k] == bytes[at + k] }
 
   var lanes = [u8(0); block_size]
   for k in 0..block_size { lanes[k] = bytes[at + k] }
@@ -34,16 +67,25 @@ pub inline fn load(bytes: [u8], at: Size) -> Block {
 }
 
 pub inline fn scaled(block: Block, factor: u8) -> Block {
+  claim every k in 0..block_size { result[k] == times(factor, block[k]) }
+
   low = products[factor].low
   high = products[factor].high
   var lanes = [u8(0); block_size]
-  for k in 0..block_size { lanes[k] = low[block[k] & 15] ^ high[block[k] >> 4] }
+  for k in 0..block_size {
+    invariant every done in 0..k { lanes[done] == times(factor, block[done]) }
+
+    proof nibbles_give_product(factor, block[k])
+    lanes[k] = low[block[k] & 15] ^ high[block[k] >> 4]
+  }
+
   lanes
 }
 
 // Adds factor * source[i] to each target[i].
 pub inline fn add_scaled(edit target: [u8], source: [u8], factor: u8) {
   require source.size == target.size, target.size % block_size == 0
+  claim every i in 0..target.size { target[i] == (old target)[i] ^ times(factor, source[i]) }
 
   for block in 0..target.size / block_size {
     at = block * block_size
@@ -55,6 +97,7 @@ pub inline fn add_scaled(edit target: [u8], source: [u8], factor: u8) {
 // Multiplies each target[i] by factors[i] - offset.
 pub inline fn multiply_each(edit target: [u8], factors: [u8], offset: u8 = 0) {
   require factors.size >= target.size, target.size % block_size == 0
+  claim every i in 0..target.size { target[i] == times((old target)[i], factors[i] ^ offset) }
 
   for block in 0..target.size / block_size {
     at = block * block_size
@@ -69,6 +112,8 @@ pub inline fn multiply_each(edit target: [u8], factors: [u8], offset: u8 = 0) {
 
 // Multiplies without a table, so that each lane of a vector can have a factor of its own.
 inline fn multiply_by_bits(a: u8, b: u8) -> u8 {
+  claim result == times(a, b)
+
   var product: u8 = 0, bits = b
   for _ in 0..8 {
     product = (product +% product) ^ (if product >= 0x80 { modulus } else { 0 })
@@ -89,6 +134,15 @@ fn product_table() -> [Products; order] {
   }
 
   all
+}
+
+fn holds_products(table: [Products; order]) -> Bool {
+  every factor in 0..order {
+    every nibble in 0..16 {
+      table[factor].low[nibble] == multiply_by_bits(u8(factor), u8(nibble))
+        and table[factor].high[nibble] == multiply_by_bits(u8(factor), u8(nibble * 16))
+    }
+  }
 }
 
 // The powers of 2 run through every element but 0, and 2^255 is 1.
