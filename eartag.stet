@@ -5,7 +5,7 @@
 
 pub module
 
-part consignment
+part consignment, definitions
 
 import ./algebra/field
 import ./algebra/interpolation
@@ -43,7 +43,11 @@ pub type Format {
   pub readonly symbol_count: Size,
   pub readonly max_number: Int,
   number_bytes: Size,
-} where 2 <= number_bytes <= 8 and number_bytes < symbol_count <= max_symbol_count
+}
+  where max_number >= 0
+    and 2 <= number_bytes <= 8
+    and number_bytes < symbol_count <= max_symbol_count
+  claim @number_bytes == byte_count(@max_number)
 
 // A number that a reading could have come from. Its agreement is how many symbols of its tag were
 // read.
@@ -62,6 +66,18 @@ pub fn Format.new(symbol_count: Int, max_number: Int = iso_max_number) -> Format
   }
 
   claim if max_number >= 0 and 9 <= symbol_count <= 256 { succeeds }
+
+  spec k = byte_count(max_number)
+
+  claim if max_number < 0 {
+    fails :negative_max_number
+  } else if symbol_count <= k {
+    fails :too_few_symbols(least) and least == k + 1
+  } else if symbol_count > 256 {
+    fails :too_many_symbols
+  } else {
+    succeeds
+  }
 
   if max_number < 0 { fail :negative_max_number }
 

@@ -28,3 +28,11 @@ test "a format needs more symbols than its numbers have bytes, and at most 256" 
   expect Format(2, max_number: 0) fails :too_few_symbols(3)
   expect Format(64, max_number: -1) fails :negative_max_number
 }
+
+test "each byte of the largest number needs one more symbol" {
+  bytes = each(2..8)
+  largest = (1 << (8 * bytes)) - 1
+  expect Format(bytes, largest) fails :too_few_symbols(least) and least == bytes + 1
+  expect Format(bytes + 1, largest) succeeds
+  expect Format(bytes + 1, largest + 1) fails :too_few_symbols(least) and least == bytes + 2
+}
