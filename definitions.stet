@@ -9,3 +9,24 @@ pub spec fn byte_count(max_number: Int) -> Int {
 
   if max_number < 256 * 256 { 2 } else { byte_count(max_number / 256) + 1 }
 }
+
+// The number's k bytes, most significant first, and then a 1.
+pub spec fn Format.coefficients(self, number: Int) -> [u8] {
+  require number >= 0
+
+  big_endian_bytes(number, byte_count(@max_number)) + [1]
+}
+
+// The symbol at a position of the number's tag.
+pub spec fn Format.symbol(self, number: Int, at: Int) -> u8 {
+  require number >= 0
+
+  polynomial.value_at(@coefficients(number), u8(at.floor_mod(256)))
+}
+
+// The count of positions where the reading has the number's symbol.
+pub spec fn Format.true_agreement(self, number: Int, reading: [u8?]) -> Int {
+  require number >= 0
+
+  range_list(0, reading.size).count(at => reading[at] == some(@symbol(number, at)))
+}

@@ -5,7 +5,7 @@
 
 pub module
 
-part consignment, definitions
+part consignment, definitions, proofs/eartag
 
 import ./algebra/field
 import ./algebra/interpolation
@@ -92,8 +92,11 @@ pub fn Format.new(symbol_count: Int, max_number: Int = iso_max_number) -> Format
 pub fn Format.encode(self, number: Int) -> List<u8> fails Problem {
   claim succeeds == (0 <= number <= @max_number)
   claim if succeeds {
-    result.size == @symbol_count and result == @symbols(u64(number))
+    result.size == @symbol_count
+      and every at in 0..@symbol_count { result[at] == @symbol(number, at) }
   }
+
+  claim if fails { fails :number_out_of_range(most) and most == @max_number }
 
   if not 0 <= number <= @max_number { fail :number_out_of_range(@max_number) }
   @symbols(u64(number))
@@ -119,7 +122,7 @@ pub fn Format.shortlist(self, reading: [u8?], threshold: Int? = none) -> Shortli
   claim if succeeds {
     every candidate in result.candidates {
       0 <= candidate.number <= @max_number
-        and candidate.agreement == agreement(@symbols(u64(candidate.number)), reading)
+        and candidate.agreement == @true_agreement(candidate.number, reading)
         and candidate.agreement >= result.threshold
     }
   }
@@ -137,6 +140,7 @@ pub fn Format.shortlist(self, reading: [u8?], threshold: Int? = none) -> Shortli
 
     if number > u64(@max_number) { continue }
     candidate = Candidate { number: Int(number), agreement: agreement(@symbols(number), reading) }
+    prove candidate.agreement == @true_agreement(candidate.number, reading)
     if candidate.agreement >= stated { candidates.push(candidate) }
   }
 
@@ -176,7 +180,11 @@ fn Format.possible_numbers(self, reading: [u8?]) -> List<u64> {
 // make neighboring numbers differ by the same bit in every symbol, and one stuck bit would confuse
 // them.
 fn Format.symbols(self, number: u64) -> List<u8> {
+  claim result.size == @symbol_count
+  claim every at in 0..@symbol_count { result[at] == @symbol(number, at) }
+
   bytes = number.be_bytes()
+  proof last_bytes_are_big_endian(number, @number_bytes)
   polynomial.values(bytes[8 - @number_bytes..] + [1], @symbol_count)
 }
 
