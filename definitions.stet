@@ -30,3 +30,10 @@ pub spec fn Format.true_agreement(self, number: Int, reading: [u8?]) -> Int {
 
   range_list(0, reading.size).count(at => reading[at] == some(@symbol(number, at)))
 }
+
+// All the symbols that can be read are the same.
+pub spec fn is_blank(reading: [u8?]) -> Bool {
+  every a in reading {
+    every b in reading { a is none or b is none or a == b }
+  }
+}

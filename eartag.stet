@@ -127,6 +127,9 @@ pub fn Format.shortlist(self, reading: [u8?], threshold: Int? = none) -> Shortli
     }
   }
 
+  // A tag that's worn blank isn't taken for any animal.
+  claim if succeeds and is_blank(reading) { result.candidates.is_empty() }
+
   stated = threshold else @threshold()
   lowest = @lowest_threshold(reading)
   if stated < lowest { fail :threshold_too_low(lowest) }
@@ -138,9 +141,12 @@ pub fn Format.shortlist(self, reading: [u8?], threshold: Int? = none) -> Shortli
       earlier.number >= 0 and numbers[..at].has(u64(earlier.number))
     }
 
+    invariant if is_blank(reading) { candidates.is_empty() }
+
     if number > u64(@max_number) { continue }
     candidate = Candidate { number: Int(number), agreement: agreement(@symbols(number), reading) }
     prove candidate.agreement == @true_agreement(candidate.number, reading)
+    proof if is_blank(reading) { blank_agrees_little(self, candidate.number, reading) }
     if candidate.agreement >= stated { candidates.push(candidate) }
   }
 

@@ -8,6 +8,14 @@ pub proof fn times_associates(a: u8, b: u8, c: u8) {
   claim times(a, times(b, c)) == times(times(a, b), c) by bits
 }
 
+pub proof fn factors_swap(a: u8, b: u8, c: u8) {
+  claim times(a, times(b, c)) == times(b, times(a, c))
+
+  times_associates(a, b, c)
+  times_associates(b, a, c)
+  times_commutes(a, b)
+}
+
 pub proof fn times_distributes(a: u8, b: u8, c: u8) {
   claim times(a, b ^ c) == times(a, b) ^ times(a, c) by bits
   claim times(b ^ c, a) == times(b, a) ^ times(c, a) by bits

@@ -53,3 +53,78 @@ proof fn line_has_one_root(p: [u8], root: u8, x: u8) {
 
   field.times_distributes(p[1], root, x)
 }
+
+// The quotient of p and x - r.
+spec fn quotient(p: [u8], r: u8) -> [u8] {
+  claim result.size == max(p.size - 1, 0)
+
+  if p.size <= 1 { [] } else { [value_at(p[1..], r)] + quotient(p[1..], r) }
+}
+
+proof fn division_step(constant: u8, first: u8, rest: u8, r: u8, x: u8) {
+  claim constant ^ times(x, first ^ times(x ^ r, rest))
+    == (constant ^ times(r, first)) ^ times(x ^ r, first ^ times(x, rest))
+
+  field.times_distributes(x, first, times(x ^ r, rest))
+  field.times_distributes(x ^ r, first, times(x, rest))
+  field.times_distributes(first, x, r)
+  field.factors_swap(x, x ^ r, rest)
+}
+
+proof fn remainder_is_value(p: [u8], r: u8, x: u8) {
+  claim value_at(p, x) == value_at(p, r) ^ times(x ^ r, value_at(quotient(p, r), x))
+
+  if p.size > 1 {
+    remainder_is_value(p[1..], r, x)
+    first = value_at(p[1..], r)
+    rest = value_at(quotient(p[1..], r), x)
+    prove quotient(p, r)[1..] == quotient(p[1..], r)
+    prove value_at(quotient(p, r), x) == first ^ times(x, rest)
+    prove value_at(p, x) == p[0] ^ times(x, first ^ times(x ^ r, rest))
+    prove value_at(p, r) == p[0] ^ times(r, first)
+    division_step(p[0], first, rest, r, x)
+  } else if p.size == 1 {
+    prove value_at(p[1..], x) == 0, value_at(p[1..], r) == 0
+  }
+}
+
+proof fn zero_by_its_quotient(p: [u8], r: u8) {
+  require is_zero(quotient(p, r)), value_at(p, r) == 0
+  claim is_zero(p)
+
+  if p.size > 1 {
+    prove quotient(p, r)[0] == value_at(p[1..], r)
+    prove quotient(p, r)[1..] == quotient(p[1..], r)
+    zero_by_its_quotient(p[1..], r)
+  } else if p.size == 1 {
+    prove value_at(p[1..], r) == 0
+  }
+}
+
+// A polynomial with as many roots as coefficients is zero.
+pub proof fn too_many_roots(p: [u8], is_root: [Bool]) {
+  require is_root.size <= order, is_root.count(marked => marked) >= p.size
+  require every x in 0..is_root.size {
+    if is_root[x] { value_at(p, u8(x)) == 0 }
+  }
+
+  decreases is_root.size
+  claim is_zero(p)
+
+  if is_root.size > 0 and p.size > 0 {
+    r = is_root.size - 1
+    prove is_root == is_root[..r] + [is_root[r]]
+    if is_root[r] {
+      prove every x in 0..r {
+        if is_root[x] { value_at(quotient(p, u8(r)), u8(x)) == 0 }
+      } by {
+        remainder_is_value(p, u8(r), u8(x))
+      }
+
+      too_many_roots(quotient(p, u8(r)), is_root[..r])
+      zero_by_its_quotient(p, u8(r))
+    } else {
+      too_many_roots(p, is_root[..r])
+    }
+  }
+}
