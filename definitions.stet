@@ -37,3 +37,12 @@ pub spec fn is_blank(reading: [u8?]) -> Bool {
     every b in reading { a is none or b is none or a == b }
   }
 }
+
+pub spec fn readable_count(reading: [u8?]) -> Int { reading.count(symbol => symbol is not none) }
+
+// Sudan's condition. The terms x^i y^j with i + (k - 1)j below the threshold have to outnumber the
+// readable symbols. The threshold also has to be above k.
+pub spec fn Format.is_high_enough(self, threshold: Int, readable: Int) -> Bool {
+  k = byte_count(@max_number)
+  threshold > k and interpolation.term_count(threshold - 1, k - 1) > readable
+}

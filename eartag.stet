@@ -103,10 +103,31 @@ pub fn Format.encode(self, number: Int) -> List<u8> fails Problem {
 }
 
 // The agreement that a shortlist asks for by default. It's high enough for any reading.
-pub fn Format.threshold(self) -> Size { @threshold_for(@symbol_count) }
+pub fn Format.threshold(self) -> Size {
+  claim every stated: Int { @is_high_enough(stated, @symbol_count) == (stated >= result) }
+
+  // A tag that isn't worn at all meets it.
+  claim result <= @symbol_count
+
+  @threshold_for(@symbol_count)
+}
 
 // The lowest threshold that can be stated for a reading. It falls as more symbols are unreadable.
 pub fn Format.lowest_threshold(self, reading: [u8?]) -> Size fails Problem {
+  claim if reading.size == @symbol_count {
+    succeeds
+  } else {
+    fails :wrong_reading_size(expected) and expected == @symbol_count
+  }
+
+  claim if succeeds {
+    every stated: Int {
+      @is_high_enough(stated, readable_count(reading)) == (stated >= result)
+    }
+  }
+
+  claim if succeeds { result <= @threshold() }
+
   if reading.size != @symbol_count { fail :wrong_reading_size(@symbol_count) }
   @threshold_for(reading.count(symbol => symbol is not none))
 }
@@ -114,10 +135,19 @@ pub fn Format.lowest_threshold(self, reading: [u8?]) -> Size fails Problem {
 // Lists every number whose tag agrees with the reading in at least threshold places, and no other.
 // The reading has an entry for each position, which is none if that symbol couldn't be read.
 pub fn Format.shortlist(self, reading: [u8?], threshold: Int? = none) -> Shortlist fails Problem {
-  spec readable = reading.count(symbol => symbol is not none)
-
+  // The default threshold is never refused, and a stated one only if it's too low.
   claim succeeds
-    == (reading.size == @symbol_count and (threshold else @threshold()) >= @threshold_for(readable))
+    == (reading.size == @symbol_count
+      and (threshold is not some(given) or @is_high_enough(given, readable_count(reading))))
+
+  claim if reading.size != @symbol_count {
+    fails :wrong_reading_size(expected) and expected == @symbol_count
+  } else if threshold is some(given) and given < @lowest_threshold(reading) {
+    fails :threshold_too_low(least) and least == @lowest_threshold(reading)
+  } else {
+    succeeds
+  }
+
   claim if succeeds { result.threshold == (threshold else @threshold()) }
   claim if succeeds {
     every candidate in result.candidates {
@@ -158,7 +188,20 @@ pub fn Format.shortlist(self, reading: [u8?], threshold: Int? = none) -> Shortli
 // than its degree. So it's zero, and f is found. The threshold is also kept above the number's
 // size, since that many symbols fit some number whatever they are.
 fn Format.threshold_for(self, readable: Size) -> Size {
-  max(interpolation.degree_bound(readable, @number_bytes - 1), @number_bytes) + 1
+  require readable <= @symbol_count
+  claim every stated: Int { @is_high_enough(stated, readable) == (stated >= result) }
+  claim @number_bytes < result <= @symbol_count
+
+  bound = interpolation.degree_bound(readable, @number_bytes - 1)
+  prove every degree: Int {
+    (interpolation.term_count(degree, @number_bytes - 1) > readable) == (degree >= bound)
+  } by {
+    interpolation.terms_grow(degree, bound - 1, @number_bytes - 1)
+    interpolation.terms_grow(bound, degree, @number_bytes - 1)
+  }
+
+  prove interpolation.term_count(@symbol_count - 1, @number_bytes - 1) > @symbol_count
+  max(bound, @number_bytes) + 1
 }
 
 // Sudan's algorithm. Returns every number that meets the lowest threshold, and perhaps a few

@@ -3,6 +3,8 @@
 // This is Kötter's method. It keeps one polynomial for each power of y that could lead Q, and makes
 // them all pass through one point after another, raising the degree of just one each time.
 
+part proofs/terms
+
 import ./bivariate { Bivariate, Weight, row_size }
 import ./field { block_size, order }
 import ./polynomial
@@ -16,13 +18,34 @@ const max_terms = order + block_size
 // and nothing ever has to be evaluated.
 data Partial { weighted_degree: Int, cells: [u8; max_terms + order] }
 
+// How many terms x^i y^j have a weighted degree of at most this one.
+pub spec fn term_count(degree: Int, weight: Weight) -> Int {
+  decreases degree + weight
+  claim result >= max(degree + 1, 0)
+
+  if degree < 0 { 0 } else { degree + 1 + term_count(degree - weight, weight) }
+}
+
 // The least weighted degree that allows more terms than there are points, so that a fit must exist.
 pub fn degree_bound(point_count: Size, weight: Weight) -> Size {
   require point_count <= order
+  claim term_count(result - 1, weight) <= point_count < term_count(result, weight)
+  claim term_count(result, weight) <= max_terms
+  claim result < row_size and result / weight <= polynomial.max_degree
 
   var degree: Size = 0, terms = 1
   while terms <= point_count {
+    invariant terms == term_count(degree, weight) and term_count(degree - 1, weight) <= point_count
+    invariant degree < terms <= max_terms
+    invariant degree < row_size and degree / weight <= polynomial.max_degree
+    decreases row_size - degree
+
     degree += 1
+    proof {
+      terms_of_one_degree(degree, weight)
+      few_terms_bound_degree(degree, weight)
+    }
+
     terms += degree / weight + 1
   }
 

@@ -1,7 +1,7 @@
 import random
 import ../tests/plain
 
-fn term_count(degree: Int, weight: Weight) -> Int {
+fn plain_term_count(degree: Int, weight: Weight) -> Int {
   var count = 0
   for j in 0..=degree { count += max(0, degree - weight * j + 1) }
   count
@@ -11,7 +11,10 @@ test "every degree bound is the least that forces a fit, and the buffers have ro
   for weight in 1..=7 {
     for points in 0..=order {
       bound = degree_bound(points, weight)
-      expect term_count(bound - 1, weight) <= points < term_count(bound, weight) <= max_terms
+      expect plain_term_count(bound - 1, weight)
+        <= points
+        < plain_term_count(bound, weight)
+        <= max_terms
       expect bound < row_size and bound / weight <= polynomial.max_degree
     }
   }
