@@ -3,7 +3,9 @@
 // A term x^i y^j has the weighted degree i + weight * j. That's the degree that it has once y is
 // replaced by a polynomial in x whose degree is the weight.
 
-import ./field
+part proofs/roots
+
+import ./field { times }
 import ./polynomial
 
 // A number has two to eight bytes, which make a polynomial of degree 1 to 7.
@@ -13,8 +15,34 @@ pub type Weight = Int where 1 <= it <= 7
 // x.
 pub const row_size = 64
 
+pub type Row = [u8; row_size]
+
 // rows[j][i] is the coefficient of x^i y^j.
-pub data Bivariate { rows: List<[u8; row_size]> }
+pub data Bivariate { rows: List<Row> }
+
+// The polynomial in y that's left once x has a value.
+pub spec fn with_x(rows: [Row], x: u8) -> [u8] {
+  opaque
+
+  claim result.size == rows.size
+  claim every j in 0..rows.size { result[j] == polynomial.value_at(rows[j], x) }
+
+  rows.map(row => polynomial.value_at(row, x))
+}
+
+pub spec fn value_at(rows: [Row], x: u8, y: u8) -> u8 { polynomial.value_at(with_x(rows, x), y) }
+
+// No term has a higher weighted degree than this.
+pub spec fn is_within(rows: [Row], weight: Int, degree: Int) -> Bool {
+  every j in 0..rows.size {
+    every i in 0..row_size { rows[j][i] == 0 or i + weight * j <= degree }
+  }
+}
+
+// Q(x, f(x)) is zero.
+pub spec fn is_root(rows: [Row], f: [u8]) -> Bool {
+  every x: u8 { value_at(rows, x, polynomial.value_at(f, x)) == 0 }
+}
 
 // The first coefficients of a possible root, and the polynomial that the rest have to be a root of.
 data Branch { known: List<u8>, rest: Bivariate }

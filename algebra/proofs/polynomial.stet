@@ -128,3 +128,55 @@ pub proof fn too_many_roots(p: [u8], is_root: [Bool]) {
     }
   }
 }
+
+// p + factor * q.
+pub spec fn plus_scaled(p: [u8], q: [u8], factor: u8) -> [u8] {
+  decreases q.size
+  claim result.size == max(p.size, q.size)
+
+  if q.size == 0 { return p }
+  [(p.first() else 0) ^ times(factor, q[0])] + plus_scaled(p[min(1, p.size)..], q[1..], factor)
+}
+
+// One step of Horner's rule keeps a sum a sum.
+proof fn sum_step(a: u8, a_rest: u8, b: u8, b_rest: u8, factor: u8, x: u8) {
+  claim (a ^ times(factor, b)) ^ times(x, a_rest ^ times(factor, b_rest))
+    == (a ^ times(x, a_rest)) ^ times(factor, b ^ times(x, b_rest))
+
+  field.times_distributes(x, a_rest, times(factor, b_rest))
+  field.times_distributes(factor, b, times(x, b_rest))
+  field.factors_swap(x, factor, b_rest)
+}
+
+pub proof fn value_of_plus_scaled(p: [u8], q: [u8], factor: u8, x: u8) {
+  decreases q.size
+  claim value_at(plus_scaled(p, q, factor), x) == value_at(p, x) ^ times(factor, value_at(q, x))
+
+  if q.size > 0 {
+    rest = p[min(1, p.size)..]
+    value_of_plus_scaled(rest, q[1..], factor, x)
+    prove plus_scaled(p, q, factor)[1..] == plus_scaled(rest, q[1..], factor)
+    prove value_at(p, x) == (p.first() else 0) ^ times(x, value_at(rest, x))
+    sum_step(p.first() else 0, value_at(rest, x), q[0], value_at(q[1..], x), factor, x)
+  }
+}
+
+pub spec fn product(p: [u8], q: [u8]) -> [u8] {
+  claim result.size == if p.size == 0 or q.size == 0 { 0 } else { p.size + q.size - 1 }
+
+  if p.size == 0 or q.size == 0 { [] } else { plus_scaled([0] + product(p[1..], q), q, p[0]) }
+}
+
+pub proof fn value_of_product(p: [u8], q: [u8], x: u8) {
+  claim value_at(product(p, q), x) == times(value_at(p, x), value_at(q, x))
+
+  if p.size > 0 and q.size > 0 {
+    shifted: [u8] = [0] + product(p[1..], q)
+    value_of_product(p[1..], q, x)
+    value_of_plus_scaled(shifted, q, p[0], x)
+    prove shifted[1..] == product(p[1..], q)
+    prove value_at(shifted, x) == times(x, times(value_at(p[1..], x), value_at(q, x)))
+    field.times_associates(x, value_at(p[1..], x), value_at(q, x))
+    field.times_distributes(value_at(q, x), p[0], times(x, value_at(p[1..], x)))
+  }
+}
