@@ -3,7 +3,7 @@
 // A term x^i y^j has the weighted degree i + weight * j. That's the degree that it has once y is
 // replaced by a polynomial in x whose degree is the weight.
 
-part proofs/roots
+part proofs/roots, proofs/substitution
 
 import ./field { times }
 import ./polynomial
@@ -32,12 +32,19 @@ pub spec fn with_x(rows: [Row], x: u8) -> [u8] {
 
 pub spec fn value_at(rows: [Row], x: u8, y: u8) -> u8 { polynomial.value_at(with_x(rows, x), y) }
 
+pub spec fn is_zero(rows: [Row]) -> Bool {
+  every j in 0..rows.size { polynomial.is_zero(rows[j]) }
+}
+
 // No term has a higher weighted degree than this.
 pub spec fn is_within(rows: [Row], weight: Int, degree: Int) -> Bool {
   every j in 0..rows.size {
     every i in 0..row_size { rows[j][i] == 0 or i + weight * j <= degree }
   }
 }
+
+// The rows have room for any term of this weighted degree.
+pub spec fn has_room(rows: [Row], weight: Int) -> Bool { is_within(rows, weight, row_size - 1) }
 
 // Q(x, f(x)) is zero.
 pub spec fn is_root(rows: [Row], f: [u8]) -> Bool {
@@ -94,19 +101,54 @@ fn Bivariate.divide_out_x(edit self) {
 // Returns Q(x, c + x y). Its weighted degree, for a weight that's one less, is no more than Q's. So
 // the rows have room for as many substitutions as the weight.
 simd fn Bivariate.substituted(self, c: u8) -> Bivariate {
+  require @rows.size <= row_size
+  proved require has_room(@rows, 1)
+  claim result.rows.size == @rows.size
+  claim if is_zero(result.rows) { is_zero(@rows) }
+  claim every weight: Weight {
+    if has_room(@rows, weight) { has_room(result.rows, weight - 1) }
+  }
+
+  claim every x: u8 {
+    every y: u8 {
+      value_at(result.rows, x, y) == value_at(@rows, x, c ^ times(x, y))
+    }
+  }
+
   var rows = copy @rows
+  proof division_starts(rows, c)
 
   // Repeated synthetic division replaces y by y + c.
   for done in 0..rows.size {
-    for j in reverse done + 1..rows.size { field.add_scaled(edit rows[j - 1], rows[j], c) }
+    invariant keeps_shape(rows, @rows) and is_partly_divided(rows, @rows, c, done, rows.size - 1)
+
+    for j in reverse done + 1..rows.size {
+      invariant keeps_shape(rows, @rows) and is_partly_divided(rows, @rows, c, done, j - 1)
+
+      spec before = rows
+      field.add_scaled(edit rows[j - 1], rows[j], c)
+      proof {
+        division_keeps_shape(rows, before, @rows, c, j)
+        division_goes_on(rows, before, @rows, c, done, j)
+      }
+    }
+
+    proof division_starts_again(rows, @rows, c, done)
   }
+
+  proof division_ends(rows, @rows, c)
+  spec divided = rows
 
   // Replacing y by x y multiplies row j by x^j.
   for j, edit row in rows {
+    invariant every k in 0..j { polynomial.is_shifted(rows[k], divided[k], k) }
+    invariant every k in j..rows.size { rows[k] == divided[k] }
+
     var padded = [u8(0); 2 * row_size]
     padded[row_size..].copy_from(row)
     row.copy_from(padded[row_size - j..2 * row_size - j])
   }
 
+  proof shifted_rows_replace_y(rows, divided)
   Bivariate { rows }
 }

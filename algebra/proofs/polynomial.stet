@@ -180,3 +180,59 @@ pub proof fn value_of_product(p: [u8], q: [u8], x: u8) {
     field.times_distributes(value_at(q, x), p[0], times(x, value_at(p[1..], x)))
   }
 }
+
+pub proof fn value_of_sum(sum: [u8], p: [u8], q: [u8], factor: u8, x: u8) {
+  require sum.size == p.size == q.size
+  require every i in 0..sum.size { sum[i] == p[i] ^ times(factor, q[i]) }
+  claim value_at(sum, x) == value_at(p, x) ^ times(factor, value_at(q, x))
+
+  if sum.size > 0 {
+    value_of_sum(sum[1..], p[1..], q[1..], factor, x)
+    sum_step(p[0], value_at(p[1..], x), q[0], value_at(q[1..], x), factor, x)
+  }
+}
+
+pub proof fn value_of_multiple(multiple: [u8], p: [u8], factor: u8, x: u8) {
+  require multiple.size == p.size, every i in 0..p.size { multiple[i] == times(factor, p[i]) }
+  claim value_at(multiple, x) == times(factor, value_at(p, x))
+
+  if p.size > 0 {
+    value_of_multiple(multiple[1..], p[1..], factor, x)
+    sum_step(0, 0, p[0], value_at(p[1..], x), factor, x)
+  }
+}
+
+// Each coefficient of p is moved up by n places, and any that don't fit are dropped.
+pub spec fn is_shifted(shifted: [u8], p: [u8], n: Int) -> Bool {
+  0 <= n <= p.size == shifted.size and every i in 0..p.size {
+    shifted[i] == if i < n { 0 } else { p[i - n] }
+  }
+}
+
+pub proof fn value_of_shifted(shifted: [u8], p: [u8], n: Int, x: u8) {
+  require is_shifted(shifted, p, n), every i in p.size - n..p.size { p[i] == 0 }
+  claim value_at(shifted, x) == times(power_of(x, n), value_at(p, x))
+
+  value_in_two_parts(shifted, n, x)
+  value_of_zero(shifted[..n], x)
+  prove shifted[n..] == p[..p.size - n]
+  leading_zeros_add_nothing(p, p.size - n, x)
+}
+
+// Multiplying coefficient j by x^j replaces y by x y.
+pub proof fn value_of_stretched(stretched: [u8], p: [u8], n: Int, x: u8, y: u8) {
+  require n >= 0, stretched.size == p.size
+  require every j in 0..p.size { stretched[j] == times(power_of(x, n + j), p[j]) }
+  decreases p.size
+  claim value_at(stretched, y) == times(power_of(x, n), value_at(p, times(x, y)))
+
+  if p.size > 0 {
+    value_of_stretched(stretched[1..], p[1..], n + 1, x, y)
+    rest = value_at(p[1..], times(x, y))
+    field.times_associates(power_of(x, n), x, rest)
+    field.factors_swap(y, power_of(x, n), times(x, rest))
+    field.factors_swap(y, x, rest)
+    field.times_associates(x, y, rest)
+    field.times_distributes(power_of(x, n), p[0], times(times(x, y), rest))
+  }
+}
