@@ -3,7 +3,7 @@
 // A term x^i y^j has the weighted degree i + weight * j. That's the degree that it has once y is
 // replaced by a polynomial in x whose degree is the weight.
 
-part proofs/roots, proofs/substitution
+part proofs/roots, proofs/search, proofs/substitution
 
 import ./field { times }
 import ./polynomial
@@ -60,20 +60,79 @@ data Branch { known: List<u8>, rest: Bivariate }
 //
 // This is Roth and Ruckenstein's search. If f = c + x g is a root of Q, then c is a root of
 // Q(0, y), and g is a root of Q(x, c + x y). So each round finds one more coefficient.
-//
-// Q can't be zero, and its weighted degree has to be below row_size.
 pub fn Bivariate.possible_roots(take self, weight: Weight) -> List<List<u8>> {
+  require @rows.size <= polynomial.max_degree + 1
+  proved require not is_zero(@rows) and has_room(@rows, weight)
+  claim every root in result { root.size == weight + 1 }
+  claim every f: List<u8> {
+    if is_wanted(@rows, weight, f) { result.has(f) }
+  }
+
+  spec whole = @rows
   var branches: List<Branch> = [Branch { known: [], rest: self }], found = List<List<u8>>()
+  prove every f: List<u8> {
+    if is_wanted(whole, weight, f) { branches[0].leads_to(f) }
+  }
+
   for power in 0..=weight {
+    invariant found.is_empty()
+    invariant every branch in branches { branch.is_ready(power, weight) }
+    invariant every f: List<u8> {
+      if is_wanted(whole, weight, f) { is_ahead(branches, f) }
+    }
+
+    spec round = branches
     var longer = List<Branch>()
-    for edit branch in branches {
+    for at, edit branch in branches {
+      invariant every k in at..branches.size { branches[k] == round[k] }
+      invariant are_ready(longer, found, power, weight)
+      invariant every f: List<u8> {
+        if f.size == weight + 1 and is_ahead(round[..at], f) { is_kept(longer, found, power, f) }
+      }
+
       branch.rest.divide_out_x()
-      for c in polynomial.roots(branch.rest.rows.map(row => row[0])) {
+      constant_terms = branch.rest.rows.map(row => row[0])
+      choices = polynomial.roots(constant_terms)
+      prove branch.is_ready(power, weight)
+      prove every f: List<u8> {
+        if f.size == weight + 1 and round[at].leads_to(f) {
+          branch.leads_to(f) and choices.has(f[power])
+        }
+      } by {
+        next_coefficient_is_root(branch.rest.rows, constant_terms, f[power..])
+      }
+
+      for n, c in choices {
+        invariant are_ready(longer, found, power, weight)
+        invariant every f: List<u8> {
+          if f.size == weight + 1
+              and (is_ahead(round[..at], f)
+                or (round[at].leads_to(f) and choices[..n].has(f[power]))) {
+            is_kept(longer, found, power, f)
+          }
+        }
+
         known = branch.known + [c]
         if power == weight {
+          prove every f: List<u8> {
+            if f.size == weight + 1 and branch.leads_to(f) and f[power] == c { known == f }
+          }
+
           found.push(known)
         } else {
-          longer.push(Branch { known, rest: branch.rest.substituted(c) })
+          next = Branch { known, rest: branch.rest.substituted(c) }
+          prove next.is_ready(power + 1, weight)
+          prove every f: List<u8> {
+            if f.size == weight + 1 and branch.leads_to(f) and f[power] == c { next.leads_to(f) }
+          } by {
+            rest_is_root(next.rest.rows, branch.rest.rows, f[power..])
+          }
+
+          spec before = longer
+          longer.push(next)
+          prove every f: List<u8> {
+            if is_ahead(before, f) or longer[before.size].leads_to(f) { is_ahead(longer, f) }
+          }
         }
       }
     }
@@ -86,15 +145,51 @@ pub fn Bivariate.possible_roots(take self, weight: Weight) -> List<List<u8>> {
 
 // Divides by x as often as it goes. That changes no root, and leaves a Q(0, y) that isn't zero.
 fn Bivariate.divide_out_x(edit self) {
+  proved require not is_zero(@rows)
+  claim @rows.size == old @rows.size
+  claim any row in @rows { row[0] != 0 }
+  claim every weight: Int {
+    if has_room(old @rows, weight) { has_room(@rows, weight) }
+  }
+
+  claim every f: List<u8> {
+    if f.size > 0 and has_room(old @rows, f.size - 1) and is_root(old @rows, f) {
+      is_root(@rows, f)
+    }
+  }
+
   var power: Size = row_size
-  for row in @rows {
+  for j, row in @rows {
+    invariant power <= row_size
+    invariant every k in 0..j {
+      every i in 0..power { @rows[k][i] == 0 }
+    }
+
+    invariant power == row_size or any k in 0..j { @rows[k][power] != 0 }
+
     if row[..power].find_where(c => c != 0) is some(lower) { power = lower }
   }
 
-  for edit row in @rows {
+  spec before = @rows
+  for j, edit row in @rows {
+    invariant every k in 0..j { is_divided(@rows[k], before[k], power) }
+    invariant every k in j..@rows.size { @rows[k] == before[k] }
+
     var padded = [u8(0); 2 * row_size]
     padded[..row_size].copy_from(row)
     row.copy_from(padded[power..power + row_size])
+  }
+
+  prove every weight: Int {
+    if has_room(before, weight) { has_room(@rows, weight) }
+  } by {
+    dividing_keeps_room(@rows, before, power, weight)
+  }
+
+  prove every f: List<u8> {
+    if f.size > 0 and has_room(before, f.size - 1) and is_root(before, f) { is_root(@rows, f) }
+  } by {
+    dividing_keeps_root(@rows, before, power, f)
   }
 }
 

@@ -50,10 +50,11 @@ pub simd fn values(coefficients: [u8], count: Size) -> List<u8> {
 
 // Returns each root once, in ascending order.
 pub fn roots(coefficients: [u8]) -> List<u8> {
-  require coefficients.size <= max_degree + 1, coefficients.any(c => c != 0)
+  require coefficients.size <= max_degree + 1
+  proved require not is_zero(coefficients)
   claim every x: u8 { result.has(x) == (value_at(coefficients, x) == 0) }
 
-  degree = coefficients.find_last_where(c => c != 0) else panic("the polynomial is zero")
+  degree = coefficients.find_last_where(c => c != 0) else never
   prove every x: u8 {
     value_at(coefficients, x) == value_at(coefficients[..degree + 1], x)
   } by {
