@@ -3,7 +3,7 @@
 // A term x^i y^j has the weighted degree i + weight * j. That's the degree that it has once y is
 // replaced by a polynomial in x whose degree is the weight.
 
-part proofs/roots, proofs/search, proofs/substitution
+part proofs/roots, proofs/search, proofs/substitution, proofs/sums
 
 import ./field { times }
 import ./polynomial

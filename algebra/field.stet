@@ -45,14 +45,22 @@ pub inline fn multiply(a: u8, b: u8) -> u8 {
   products[a].low[b & 15] ^ products[a].high[b >> 4]
 }
 
+pub spec fn ratio(a: u8, b: u8) -> u8 {
+  opaque
+
+  claim b == 0 or times(result, b) == a by {
+    if b != 0 {
+      table_holds_inverse(b)
+      times_associates(a, inverses[b], b)
+    }
+  }
+
+  times(a, inverses[b])
+}
+
 pub inline fn divide(a: u8, b: u8) -> u8 {
   require b != 0
-  claim times(result, b) == a
-
-  proof {
-    table_holds_inverse(b)
-    times_associates(a, inverses[b], b)
-  }
+  claim result == ratio(a, b)
 
   multiply(a, inverses[b])
 }

@@ -236,3 +236,24 @@ pub proof fn value_of_stretched(stretched: [u8], p: [u8], n: Int, x: u8, y: u8) 
     field.times_distributes(power_of(x, n), p[0], times(times(x, y), rest))
   }
 }
+
+pub proof fn value_of_one_term(p: [u8], n: Int, x: u8) {
+  require 0 <= n < p.size, every i in 0..p.size { i == n or p[i] == 0 }
+  claim value_at(p, x) == times(p[n], power_of(x, n))
+
+  leading_zeros_add_nothing(p, n + 1, x)
+  value_with_next_term(p, n, x)
+  value_of_zero(p[..n], x)
+}
+
+pub proof fn value_with_root(raised: [u8], p: [u8], root: u8, x: u8) {
+  require raised.size == p.size > 0, p[p.size - 1] == 0
+  require every i in 0..p.size { raised[i] == times(root, p[i]) ^ below(p, i) }
+  claim value_at(raised, x) == times(x ^ root, value_at(p, x))
+
+  shifted: [u8] = [0] + p[..p.size - 1]
+  value_of_shifted(shifted, p, 1, x)
+  value_of_sum(raised, shifted, p, root, x)
+  prove power_of(x, 1) == x
+  field.times_distributes(value_at(p, x), x, root)
+}
