@@ -46,3 +46,7 @@ pub spec fn Format.is_high_enough(self, threshold: Int, readable: Int) -> Bool {
   k = byte_count(@max_number)
   threshold > k and interpolation.term_count(threshold - 1, k - 1) > readable
 }
+
+pub spec fn Shortlist.has(self, number: Int) -> Bool {
+  @candidates.any(candidate => candidate.number == number)
+}

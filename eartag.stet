@@ -7,6 +7,7 @@ pub module
 
 part consignment, definitions, proofs/eartag
 
+import ./algebra/bivariate
 import ./algebra/field
 import ./algebra/interpolation
 import ./algebra/polynomial
@@ -157,6 +158,13 @@ pub fn Format.shortlist(self, reading: [u8?], threshold: Int? = none) -> Shortli
     }
   }
 
+  // No number that meets the threshold is missed.
+  claim if succeeds {
+    every number in 0..=@max_number {
+      if @true_agreement(number, reading) >= result.threshold { result.has(number) }
+    }
+  }
+
   // A tag that's worn blank isn't taken for any animal.
   claim if succeeds and is_blank(reading) { result.candidates.is_empty() }
 
@@ -172,6 +180,11 @@ pub fn Format.shortlist(self, reading: [u8?], threshold: Int? = none) -> Shortli
     }
 
     invariant if is_blank(reading) { candidates.is_empty() }
+    invariant every earlier in numbers[..at] {
+      if earlier <= @max_number and @true_agreement(earlier, reading) >= stated {
+        candidates.any(candidate => candidate.number == earlier)
+      }
+    }
 
     if number > u64(@max_number) { continue }
     candidate = Candidate { number: Int(number), agreement: agreement(@symbols(number), reading) }
@@ -207,16 +220,41 @@ fn Format.threshold_for(self, readable: Size) -> Size {
 // Sudan's algorithm. Returns every number that meets the lowest threshold, and perhaps a few
 // others.
 fn Format.possible_numbers(self, reading: [u8?]) -> List<u64> {
+  require reading.size == @symbol_count
   claim every i in 0..result.size { not result[..i].has(result[i]) }
+  claim every number in 0..=@max_number {
+    if @is_high_enough(@true_agreement(number, reading), readable_count(reading)) {
+      result.has(u64(number))
+    }
+  }
 
   // Every tag has the same leading term. Taking it off leaves a lower degree to search for.
   leading_term = polynomial.powers[@number_bytes]
   points = List.filled_by(reading.size, x => reading[x].map(symbol => symbol ^ leading_term[x]))
 
   degree = @number_bytes - 1
+  fit = interpolation.fit(points, degree)
+  spec rows = fit.rows
+  roots = fit.possible_roots(degree)
+  prove every number in 0..=@max_number {
+    if @is_high_enough(@true_agreement(number, reading), readable_count(reading)) {
+      roots.has(big_endian_bytes(number, @number_bytes))
+    }
+  } by {
+    number_is_root(self, number, reading, points, rows)
+  }
+
   var numbers = List<u64>()
-  for bytes in interpolation.fit(points, degree).possible_roots(degree) {
+  for at, bytes in roots {
+    invariant every earlier in roots[..at] { numbers.has(u64.wrap(big_endian(earlier))) }
+
     numbers.push_unique(from_big_endian(bytes))
+  }
+
+  prove every number in 0..=@max_number {
+    big_endian(big_endian_bytes(number, @number_bytes)) == number
+  } by {
+    byte_count_is_enough(@max_number)
   }
 
   numbers
@@ -238,8 +276,16 @@ fn Format.symbols(self, number: u64) -> List<u8> {
 }
 
 fn from_big_endian(bytes: [u8]) -> u64 {
+  require bytes.size <= 8
+  claim result == big_endian(bytes)
+
   var number: u64 = 0
-  for byte in bytes { number = (number << 8) | byte }
+  for at, byte in bytes {
+    invariant number == big_endian(bytes[..at])
+
+    number = (number << 8) | byte
+  }
+
   number
 }
 

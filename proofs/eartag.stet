@@ -32,3 +32,56 @@ proof fn blank_agrees_little(format: Format, number: Int, reading: [u8?]) {
     }
   }
 }
+
+proof fn byte_count_is_enough(max_number: Int) {
+  decreases max(max_number, 0)
+  claim max_number < pow256(byte_count(max_number))
+
+  if max_number >= 256 * 256 { byte_count_is_enough(max_number / 256) }
+}
+
+proof fn same_gaps_count_alike(a: [u8?], b: [u8?]) {
+  require a.size == b.size, every x in 0..a.size { (a[x] is none) == (b[x] is none) }
+  claim readable_count(a) == readable_count(b)
+}
+
+// Wherever the reading has a number's symbol, its bytes give a polynomial that meets the fit's
+// point.
+proof fn number_is_root(
+  format: Format,
+  number: Int,
+  reading: [u8?],
+  points: [u8?],
+  fit: [bivariate.Row],
+) {
+  spec k = format.number_bytes
+  spec bound = interpolation.degree_bound(readable_count(points), k - 1)
+
+  require number >= 0, points.size == reading.size == format.symbol_count
+  require every x in 0..points.size {
+    points[x] == reading[x].map(symbol => symbol ^ polynomial.powers[k][x])
+  }
+
+  require format.is_high_enough(format.true_agreement(number, reading), readable_count(reading))
+  require bivariate.is_within(fit, k - 1, bound)
+  require every x in 0..points.size {
+    if points[x] is some(y) { bivariate.value_at(fit, u8(x), y) == 0 }
+  }
+
+  claim bivariate.is_root(fit, big_endian_bytes(number, k))
+
+  bytes = big_endian_bytes(number, k)
+  matches = format.matches(number, reading)
+  prove format.coefficients(number)[..k] == bytes
+  prove format.coefficients(number)[..k + 1] == format.coefficients(number)
+  prove every x in 0..points.size {
+    if matches[x] { points[x] == some(polynomial.value_at(bytes, u8(x))) }
+  } by {
+    polynomial.table_holds_power(u8(x), k)
+    polynomial.value_with_next_term(format.coefficients(number), k, u8(x))
+  }
+
+  same_gaps_count_alike(points, reading)
+  interpolation.terms_grow(format.true_agreement(number, reading) - 1, bound - 1, k - 1)
+  bivariate.enough_zeros_make_root(fit, bytes, bound, matches)
+}
