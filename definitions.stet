@@ -50,3 +50,13 @@ pub spec fn Format.is_high_enough(self, threshold: Int, readable: Int) -> Bool {
 pub spec fn Shortlist.has(self, number: Int) -> Bool {
   @candidates.any(candidate => candidate.number == number)
 }
+
+// The best agreement comes first, and then the lowest number.
+pub spec fn are_best_first(candidates: [Candidate]) -> Bool {
+  every at, later in candidates {
+    every earlier in candidates[..at] {
+      earlier.agreement > later.agreement
+        or (earlier.agreement == later.agreement and earlier.number < later.number)
+    }
+  }
+}

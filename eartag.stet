@@ -59,6 +59,7 @@ pub type Shortlist { pub readonly threshold: Int, pub readonly candidates: List<
   claim every number: Int {
     @candidates.count(candidate => candidate.number == number) <= 1
   }
+  claim are_best_first(@candidates)
 
 // Describes tags of symbol_count symbols, for the numbers from 0 to max_number.
 pub fn Format.new(symbol_count: Int, max_number: Int = iso_max_number) -> Format fails Problem {
@@ -193,8 +194,15 @@ pub fn Format.shortlist(self, reading: [u8?], threshold: Int? = none) -> Shortli
     if candidate.agreement >= stated { candidates.push(candidate) }
   }
 
-  candidates.sort_by(candidate => (-candidate.agreement, candidate.number))
+  sort_best_first(edit candidates)
   Shortlist { threshold: stated, candidates }
+}
+
+fn sort_best_first(edit candidates: [Candidate]) {
+  proved require candidates.all_distinct(candidate => candidate.number)
+  claim is_permutation(candidates, old candidates) and are_best_first(candidates)
+
+  candidates.sort_by(candidate => (-candidate.agreement, candidate.number))
 }
 
 // If f agrees with the reading at more points than the degree bound, then Q(x, f(x)) has more roots
