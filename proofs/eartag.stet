@@ -85,3 +85,38 @@ proof fn number_is_root(
   interpolation.terms_grow(format.true_agreement(number, reading) - 1, bound - 1, k - 1)
   bivariate.enough_zeros_make_root(fit, bytes, bound, matches)
 }
+
+// Two tags can't agree in k places, since the difference of their polynomials has k coefficients.
+internal proof fn tags_differ(format: Format, animal: Int, other: Int, reading: [u8?]) {
+  spec k = byte_count(format.max_number)
+
+  require 0 <= animal <= format.max_number, 0 <= other <= format.max_number
+  require reading.size <= 256, every at, symbol in reading { symbol == format.symbol(animal, at) }
+
+  claim other == animal or format.true_agreement(other, reading) < k
+
+  if format.true_agreement(other, reading) >= k {
+    a = format.coefficients(animal)
+    b = format.coefficients(other)
+    difference = range_list(0, k + 1).map(i => a[i] ^ b[i])
+    matches = format.matches(other, reading)
+    prove a.size == k + 1, b.size == k + 1, a[k] == 1, b[k] == 1
+    prove every i in 0..=k { difference[i] == a[i] ^ b[i] }
+    prove difference[k] == 0
+    prove every x in 0..reading.size {
+      if matches[x] { polynomial.value_at(difference[..k], u8(x)) == 0 }
+    } by {
+      prove reading[x] == some(format.symbol(animal, x))
+      prove reading[x] == some(format.symbol(other, x))
+      prove polynomial.value_at(a, u8(x)) == polynomial.value_at(b, u8(x))
+      polynomial.value_of_sum(difference, a, b, 1, u8(x))
+      prove polynomial.value_at(difference, u8(x)) == 0
+      polynomial.leading_zeros_add_nothing(difference, k, u8(x))
+    }
+
+    polynomial.too_many_roots(difference[..k], matches)
+    prove every i in 0..k { difference[..k][i] == a[i] ^ b[i] }
+    prove big_endian_bytes(animal, k) == big_endian_bytes(other, k)
+    byte_count_is_enough(format.max_number)
+  }
+}

@@ -1,0 +1,35 @@
+// What's proved of several calls together, from a reading to a verdict.
+
+import ./eartag { Format }
+
+spec fn fits(format: Format, number: Int, reading: [u8?], threshold: Int) -> Bool {
+  0 <= number <= format.max_number and format.true_agreement(number, reading) >= threshold
+}
+
+// An animal is identified exactly when it's the only one on the truck whose tag fits the reading.
+pub proof fn only_fit_aboard_is_identified(
+  format: Format,
+  reading: [u8?],
+  threshold: Int?,
+  truck: [Int],
+  animal: Int,
+) {
+  claim if format.shortlist(reading, threshold) returns shortlist {
+    (shortlist.check(truck).verdict == :identified(animal))
+      == (truck.has(animal) and every number in truck {
+        fits(format, number, reading, shortlist.threshold) == (number == animal)
+      })
+  }
+}
+
+// A tag that isn't worn gives its own number, and no other.
+pub proof fn clean_tag_reads_back(format: Format, animal: Int, reading: [u8?]) {
+  require 0 <= animal <= format.max_number
+  require reading == format.encode(animal).map(symbol => some(symbol))
+  claim format.shortlist(reading).has(animal)
+  claim every candidate in format.shortlist(reading).candidates { candidate.number == animal } by {
+    eartag.tags_differ(format, animal, candidate.number, reading)
+  }
+
+  prove format.true_agreement(animal, reading) == format.symbol_count
+}
