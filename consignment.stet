@@ -19,6 +19,7 @@ pub data Report {
 pub fn Shortlist.check(self, consignment: [Int]) -> Report {
   spec aboard = @candidates.count(candidate => consignment.has(candidate.number))
 
+  claim terminates
   claim match result.verdict {
     :identified(_) => aboard == 1
     :ambiguous => aboard > 1

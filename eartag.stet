@@ -5,6 +5,9 @@
 
 pub module
 
+// No reading, threshold or consignment may stop the caller's program.
+must not panic
+
 part consignment, definitions, proofs/eartag
 
 import ./algebra/bivariate
@@ -63,6 +66,7 @@ pub type Shortlist { pub readonly threshold: Int, pub readonly candidates: List<
 
 // Describes tags of symbol_count symbols, for the numbers from 0 to max_number.
 pub fn Format.new(symbol_count: Int, max_number: Int = iso_max_number) -> Format fails Problem {
+  claim terminates
   claim if succeeds {
     result.symbol_count == symbol_count and result.max_number == max_number
   }
@@ -92,6 +96,7 @@ pub fn Format.new(symbol_count: Int, max_number: Int = iso_max_number) -> Format
 
 // Returns the symbols to put on an animal's tag.
 pub fn Format.encode(self, number: Int) -> List<u8> fails Problem {
+  claim terminates
   claim succeeds == (0 <= number <= @max_number)
   claim if succeeds {
     result.size == @symbol_count
@@ -106,6 +111,7 @@ pub fn Format.encode(self, number: Int) -> List<u8> fails Problem {
 
 // The agreement that a shortlist asks for by default. It's high enough for any reading.
 pub fn Format.threshold(self) -> Size {
+  claim terminates
   claim every stated: Int { @is_high_enough(stated, @symbol_count) == (stated >= result) }
 
   // A tag that isn't worn at all meets it.
@@ -116,6 +122,7 @@ pub fn Format.threshold(self) -> Size {
 
 // The lowest threshold that can be stated for a reading. It falls as more symbols are unreadable.
 pub fn Format.lowest_threshold(self, reading: [u8?]) -> Size fails Problem {
+  claim terminates
   claim if reading.size == @symbol_count {
     succeeds
   } else {
@@ -137,6 +144,8 @@ pub fn Format.lowest_threshold(self, reading: [u8?]) -> Size fails Problem {
 // Lists every number whose tag agrees with the reading in at least threshold places, and no other.
 // The reading has an entry for each position, which is none if that symbol couldn't be read.
 pub fn Format.shortlist(self, reading: [u8?], threshold: Int? = none) -> Shortlist fails Problem {
+  claim terminates
+
   // The default threshold is never refused, and a stated one only if it's too low.
   claim succeeds
     == (reading.size == @symbol_count

@@ -123,6 +123,8 @@ fn run_starts(bound: Degree, weight: Weight) -> List<Size> {
 
 // The polynomials 1, y, y^2 and so on, which the fit starts from.
 inline fn powers_of_y(ys: [u8?], weight: Weight, starts: [Size], values_at: Size) -> List<Partial> {
+  require ys.size <= order, values_at <= max_terms, starts.size > 0
+  require weight * (starts.size - 2) < row_size
   proved require every j in 0..starts.size - 1 { starts[j] < values_at }
   claim result.size == starts.size - 1
   claim every j in 0..result.size { result[j].is_power_of_y(j, ys, weight, starts[j], values_at) }
@@ -224,6 +226,11 @@ inline fn Partial.add_root(edit self, root: u8, values_at: Size) {
 
 // Copies each run of coefficients to a row of its own.
 inline fn Partial.rows(self, starts: [Size]) -> List<Row> {
+  require starts.size > 0
+  proved require every j in 0..starts.size - 1 {
+    starts[j] <= starts[j + 1] <= min(starts[j] + row_size, max_terms)
+  }
+
   claim result == rows_of(@cells, starts)
 
   var rows = List.filled(starts.size - 1, [u8(0); row_size])
