@@ -166,3 +166,34 @@ test "a reading that's packed with numbers gives them all, at every tag size" {
     expect_planted_numbers(Format(count), count, count, edit rng)
   }
 }
+
+test "a blank tag with gaps is nobody's, even at the lowest threshold" (blank: u8, seed: u32) {
+  var rng = random.new(seed)
+  format = Format(9 + rng.below(248), Int.max_value() >> rng.below(64))
+  gaps = rng.float()
+  var reading = List<u8?>()
+  for _ in 0..format.symbol_count {
+    reading.push(if rng.chance(gaps) { none } else { blank })
+  }
+
+  expect format.shortlist(reading, format.lowest_threshold(reading)).candidates.is_empty()
+}
+
+test "candidates that agree equally are in order of their numbers" {
+  format = Format(64)
+
+  // Their tags start with the same symbol, so that one is left out.
+  (first, second) = each((daisy, daisy + 1), (daisy + 1, daisy))
+  var reading = readable(format.encode(first)[..32] + format.encode(second)[32..])
+  reading[0] = none
+  reading[63] = none
+  expect pairs(format.shortlist(reading)) == [(daisy, 31), (daisy + 1, 31)]
+}
+
+test "the shortest tags need every symbol, and can still be read" {
+  bytes = each(2..=8)
+  format = Format(bytes + 1, Int.max_value() >> max(63 - 8 * bytes, 0))
+  expect format.threshold() == bytes + 1
+  expect pairs(format.shortlist(readable(format.encode(format.max_number))))
+    == [(format.max_number, bytes + 1)]
+}
