@@ -230,7 +230,6 @@ fn Format.threshold_for(self, readable: Size) -> Size {
     interpolation.terms_grow(bound, degree, @number_bytes - 1)
   }
 
-  prove interpolation.term_count(@symbol_count - 1, @number_bytes - 1) > @symbol_count
   max(bound, @number_bytes) + 1
 }
 
@@ -297,12 +296,7 @@ fn from_big_endian(bytes: [u8]) -> u64 {
   claim result == big_endian(bytes)
 
   var number: u64 = 0
-  for at, byte in bytes {
-    invariant number == big_endian(bytes[..at])
-
-    number = (number << 8) | byte
-  }
-
+  for byte in bytes { number = (number << 8) | byte }
   number
 }
 

@@ -30,6 +30,4 @@ pub proof fn clean_tag_reads_back(format: Format, animal: Int, reading: [u8?]) {
   claim every candidate in format.shortlist(reading).candidates { candidate.number == animal } by {
     eartag.tags_differ(format, animal, candidate.number, reading)
   }
-
-  prove format.true_agreement(animal, reading) == format.symbol_count
 }

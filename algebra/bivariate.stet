@@ -70,10 +70,6 @@ pub fn Bivariate.possible_roots(take self, weight: Weight) -> List<List<u8>> {
 
   spec whole = @rows
   var branches: List<Branch> = [Branch { known: [], rest: self }], found = List<List<u8>>()
-  prove every f: List<u8> {
-    if is_wanted(whole, weight, f) { branches[0].leads_to(f) }
-  }
-
   for power in 0..=weight {
     invariant found.is_empty()
     invariant every branch in branches { branch.is_ready(power, weight) }
@@ -114,25 +110,16 @@ pub fn Bivariate.possible_roots(take self, weight: Weight) -> List<List<u8>> {
 
         known = branch.known + [c]
         if power == weight {
-          prove every f: List<u8> {
-            if f.size == weight + 1 and branch.leads_to(f) and f[power] == c { known == f }
-          }
-
           found.push(known)
         } else {
           next = Branch { known, rest: branch.rest.substituted(c) }
-          prove next.is_ready(power + 1, weight)
           prove every f: List<u8> {
             if f.size == weight + 1 and branch.leads_to(f) and f[power] == c { next.leads_to(f) }
           } by {
             rest_is_root(next.rest.rows, branch.rest.rows, f[power..])
           }
 
-          spec before = longer
           longer.push(next)
-          prove every f: List<u8> {
-            if is_ahead(before, f) or longer[before.size].leads_to(f) { is_ahead(longer, f) }
-          }
         }
       }
     }
@@ -160,7 +147,6 @@ fn Bivariate.divide_out_x(edit self) {
 
   var power: Size = row_size
   for j, row in @rows {
-    invariant power <= row_size
     invariant every k in 0..j {
       every i in 0..power { @rows[k][i] == 0 }
     }
@@ -171,19 +157,10 @@ fn Bivariate.divide_out_x(edit self) {
   }
 
   spec before = @rows
-  for j, edit row in @rows {
-    invariant every k in 0..j { is_divided(@rows[k], before[k], power) }
-    invariant every k in j..@rows.size { @rows[k] == before[k] }
-
+  for edit row in @rows {
     var padded = [u8(0); 2 * row_size]
     padded[..row_size].copy_from(row)
     row.copy_from(padded[power..power + row_size])
-  }
-
-  prove every weight: Int {
-    if has_room(before, weight) { has_room(@rows, weight) }
-  } by {
-    dividing_keeps_room(@rows, before, power, weight)
   }
 
   prove every f: List<u8> {
@@ -211,13 +188,11 @@ simd fn Bivariate.substituted(self, c: u8) -> Bivariate {
   }
 
   var rows = copy @rows
-  proof division_starts(rows, c)
 
   // Repeated synthetic division replaces y by y + c.
   for done in 0..rows.size {
-    invariant keeps_shape(rows, @rows) and is_partly_divided(rows, @rows, c, done, rows.size - 1)
-
     for j in reverse done + 1..rows.size {
+      // Each step moves one factor y down through Horner's rule, past a factor y + c.
       invariant keeps_shape(rows, @rows) and is_partly_divided(rows, @rows, c, done, j - 1)
 
       spec before = rows
@@ -236,9 +211,6 @@ simd fn Bivariate.substituted(self, c: u8) -> Bivariate {
 
   // Replacing y by x y multiplies row j by x^j.
   for j, edit row in rows {
-    invariant every k in 0..j { polynomial.is_shifted(rows[k], divided[k], k) }
-    invariant every k in j..rows.size { rows[k] == divided[k] }
-
     var padded = [u8(0); 2 * row_size]
     padded[row_size..].copy_from(row)
     row.copy_from(padded[row_size - j..2 * row_size - j])

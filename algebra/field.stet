@@ -81,8 +81,6 @@ pub inline fn scaled(block: Block, factor: u8) -> Block {
   high = products[factor].high
   var lanes = [u8(0); block_size]
   for k in 0..block_size {
-    invariant every done in 0..k { lanes[done] == times(factor, block[done]) }
-
     proof nibbles_give_product(factor, block[k])
     lanes[k] = low[block[k] & 15] ^ high[block[k] >> 4]
   }

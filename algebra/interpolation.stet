@@ -42,7 +42,6 @@ pub fn degree_bound(point_count: Size, weight: Weight) -> Size {
   var degree: Size = 0, terms = 1
   while terms <= point_count {
     invariant terms == term_count(degree, weight) and term_count(degree - 1, weight) <= point_count
-    invariant degree < terms <= max_terms
     invariant degree < row_size and degree / weight <= polynomial.max_degree
     decreases row_size - degree
 
@@ -92,14 +91,12 @@ pub simd fn fit(ys: [u8?], weight: Weight) -> Bivariate {
     // One that passes the bound can't be the answer, and would never be added to one within it.
     if partials[lowest].weighted_degree >= bound {
       _ = partials.remove(lowest)
-      proof removing_keeps_fitting(partials, canceled, layout, ys, x, lowest)
     } else {
       partials[lowest].add_root(u8(x), values_at)
       proof raising_keeps_fitting(partials, canceled, layout, ys, x, lowest)
     }
   }
 
-  proof fitting_ends(partials, layout, ys)
   best = partials.min_by(partial => partial.weighted_degree) else never
   prove best.is_sound(layout, ys, 0)
   Bivariate { rows: best.rows(starts) }
@@ -111,8 +108,6 @@ fn run_starts(bound: Degree, weight: Weight) -> List<Size> {
 
   var starts = List<Size>.filled(bound / weight + 2, 0)
   for j in 0..starts.size - 1 {
-    invariant starts[0] == 0 and starts[j] <= row_size * j
-    invariant every k in 0..j { starts[k + 1] == starts[k] + bound - weight * k + 1 }
     invariant starts[j] + term_count(bound - weight * j, weight) == term_count(bound, weight)
 
     starts[j + 1] = starts[j] + bound - weight * j + 1
@@ -133,11 +128,7 @@ inline fn powers_of_y(ys: [u8?], weight: Weight, starts: [Size], values_at: Size
 
   // Where there's no point, the values are never looked at.
   var factors = [u8(0); order], values = [u8(1); order]
-  for x, y in ys {
-    invariant every done in 0..min(x, order) { factors[done] == (ys[done] else 0) }
-
-    factors[x] = y else 0
-  }
+  for x, y in ys { factors[x] = y else 0 }
 
   blank = Partial { weighted_degree: 0, leader: proof_only(0), cells: [0; max_terms + order] }
   var partials = List.filled(starts.size - 1, blank)
@@ -146,7 +137,6 @@ inline fn powers_of_y(ys: [u8?], weight: Weight, starts: [Size], values_at: Size
       partials[k].is_power_of_y(k, ys, weight, starts[k], values_at)
     }
 
-    invariant every k in j..partials.size { partials[k].cells == blank.cells }
     invariant every x in 0..ys.size { values[x] == polynomial.power_of(ys[x] else 0, j) }
 
     partial.weighted_degree = weight * j
@@ -216,9 +206,7 @@ inline fn Partial.add_root(edit self, root: u8, values_at: Size) {
   // Below the degree bound, each run ends in a zero, so all of them can be shifted as one.
   polynomial.add_root(edit @cells[..values_at], root)
   size = Int(root).round_up(block_size)
-  prove every x in 0..order { polynomial.powers[1][x] == x } by {
-    polynomial.table_holds_power(u8(x), 1)
-  }
+  prove every x in 0..order { polynomial.powers[1][x] == x }
 
   field.multiply_each(edit @cells[values_at..values_at + size], polynomial.powers[1], root)
   @weighted_degree += 1
@@ -235,12 +223,6 @@ inline fn Partial.rows(self, starts: [Size]) -> List<Row> {
 
   var rows = List.filled(starts.size - 1, [u8(0); row_size])
   for j in 0..rows.size {
-    invariant every k in 0..rows.size {
-      every i in 0..row_size {
-        rows[k][i] == if k < j { rows_of(@cells, starts)[k][i] } else { 0 }
-      }
-    }
-
     run = @cells[starts[j]..starts[j + 1]]
     rows[j][..run.size].copy_from(run)
   }

@@ -94,9 +94,6 @@ pub inline fn add_root(edit coefficients: [u8], root: u8) {
   var carry: u8 = 0
   for block in 0..coefficients.size / block_size {
     invariant carry == below(old coefficients, block * block_size)
-    invariant every i in 0..block * block_size {
-      coefficients[i] == times(root, (old coefficients)[i]) ^ below(old coefficients, i)
-    }
 
     invariant every i in block * block_size..coefficients.size {
       coefficients[i] == (old coefficients)[i]

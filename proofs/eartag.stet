@@ -4,7 +4,7 @@ part of eartag
 
 proof fn last_bytes_are_big_endian(number: u64, count: Int) {
   require 0 <= count <= 8
-  claim number.be_bytes()[8 - count..] == big_endian_bytes(number, count) by { cases count }
+  claim number.be_bytes()[8 - count..] == big_endian_bytes(number, count)
 }
 
 // Whether the reading has the number's symbol, at each position.

@@ -143,15 +143,7 @@ proof fn power_of_y_is_sound(partial: Partial, layout: Layout, ys: [u8?], n: Int
 
   rows = rows_of(partial.cells, layout.starts)
   prove layout.weight * n <= layout.bound
-  prove every j in 0..rows.size {
-    every i in 0..row_size {
-      rows[j][i] == if j == n and i == 0 { 1 } else { 0 }
-    }
-  } by {
-    rows_hold_cells(partial, layout, ys, j, i)
-  }
 
-  prove has_leading_term(rows, layout.weight, partial.weighted_degree, n)
   prove every x in 0..ys.size {
     if ys[x] is some(y) {
       bivariate.value_at(rows, u8(x), y) == polynomial.power_of(y, n)
@@ -159,8 +151,6 @@ proof fn power_of_y_is_sound(partial: Partial, layout: Layout, ys: [u8?], n: Int
   } by {
     bivariate.value_of_power_of_y(rows, n, u8(x), ys[x] else 0)
   }
-
-  prove partial.has_values(layout, ys, ys.size)
 }
 
 proof fn sum_keeps_leading_term(
@@ -230,8 +220,6 @@ proof fn canceled_is_sound(
   } by {
     bivariate.value_of_sum(sum, rows, lower, factor, u8(x), ys[x] else 0)
   }
-
-  prove partial.has_values(layout, ys, point)
 }
 
 proof fn root_raises_leading_term(
@@ -245,8 +233,6 @@ proof fn root_raises_leading_term(
   require bivariate.has_added_root(raised, rows, root), degree < row_size - 1
   require has_leading_term(rows, weight, degree, leader)
   claim has_leading_term(raised, weight, degree + 1, leader)
-
-  prove rows[leader][degree + 1 - weight * leader] == 0
 }
 
 // Each run ends in a zero, so the shift carries nothing from one to the next.
@@ -290,8 +276,6 @@ proof fn raised_is_sound(partial: Partial, before: Partial, layout: Layout, ys: 
   root = u8(point)
   raised = rows_of(partial.cells, layout.starts)
   rows = rows_of(before.cells, layout.starts)
-  prove has_leading_term(rows, layout.weight, before.weighted_degree, before.leader)
-  prove bivariate.is_within(rows, layout.weight, layout.bound - 1)
   prove every j in 0..rows.size {
     every i in 0..row_size {
       raised[j][i] == times(root, rows[j][i]) ^ polynomial.below(rows[j], i)
@@ -300,7 +284,6 @@ proof fn raised_is_sound(partial: Partial, before: Partial, layout: Layout, ys: 
     raised_coefficient(partial, before, layout, ys, root, j, i)
   }
 
-  prove bivariate.has_added_root(raised, rows, root)
   root_raises_leading_term(raised, rows, root, layout.weight, before.weighted_degree, before.leader)
   prove before.has_values(layout, ys, point + 1)
   prove every x in 0..ys.size {
@@ -312,6 +295,4 @@ proof fn raised_is_sound(partial: Partial, before: Partial, layout: Layout, ys: 
     bivariate.value_with_root(raised, rows, root, u8(x), ys[x] else 0)
     field.times_commutes(u8(x) ^ root, bivariate.value_at(rows, u8(x), ys[x] else 0))
   }
-
-  prove partial.has_values(layout, ys, point)
 }

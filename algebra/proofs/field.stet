@@ -12,7 +12,6 @@ pub proof fn factors_swap(a: u8, b: u8, c: u8) {
   claim times(a, times(b, c)) == times(b, times(a, c))
 
   times_associates(a, b, c)
-  times_associates(b, a, c)
   times_commutes(a, b)
 }
 

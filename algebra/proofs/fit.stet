@@ -76,26 +76,15 @@ proof fn fitting_starts(partials: [Partial], layout: Layout, ys: [u8?]) {
     spare_degrees(partials[..j], layout.bound) == layout.starts[j]
   }
 
-  prove spare_degrees(partials[..partials.size], layout.bound) == layout.starts[partials.size]
   prove every j in 0..partials.size { partials[j].is_sound(layout, ys, ys.size) } by {
     power_of_y_is_sound(partials[j], layout, ys, j)
   }
-}
-
-proof fn passes_already(partial: Partial, layout: Layout, ys: [u8?], x: Int) {
-  require layout.is_valid(ys), 0 <= x < ys.size, partial.is_sound(layout, ys, x + 1)
-  require ys[x] is none or partial.cells[layout.values_at + x] == 0
-  claim partial.is_sound(layout, ys, x)
 }
 
 proof fn point_needs_nothing(partials: [Partial], layout: Layout, ys: [u8?], x: Int) {
   require 0 <= x < ys.size, layout.is_valid(ys), is_fitting(partials, layout, ys, x + 1)
   claim if ys[x] is none or every partial in partials { partial.cells[layout.values_at + x] == 0 } {
     is_fitting(partials, layout, ys, x)
-  } by {
-    prove every k in 0..partials.size { partials[k].is_sound(layout, ys, x) } by {
-      passes_already(partials[k], layout, ys, x)
-    }
   }
 }
 
@@ -118,30 +107,11 @@ proof fn canceling_passes_point(
   claim is_fitting_but(partials, layout, ys, x, lowest)
 
   same_degrees_are_spare(partials, before, layout.bound)
-  prove are_in_order(before)
-  prove are_in_order(partials)
   prove every k in 0..partials.size {
     if k != lowest { partials[k].is_sound(layout, ys, x) }
   } by {
     canceled_is_sound(partials[k], before[k], before[lowest], layout, ys, x)
   }
-}
-
-proof fn removing_keeps_fitting(
-  partials: [Partial],
-  before: [Partial],
-  layout: Layout,
-  ys: [u8?],
-  x: Int,
-  lowest: Int,
-) {
-  require 0 <= lowest < before.size, is_fitting_but(before, layout, ys, x, lowest)
-  require before[lowest].weighted_degree >= layout.bound, partials == before.without(lowest)
-  claim is_fitting(partials, layout, ys, x)
-
-  prove are_in_order(before)
-  prove are_in_order(partials)
-  prove spare_degrees(partials, layout.bound) >= spare_degrees(before, layout.bound) - 1
 }
 
 proof fn raising_keeps_fitting(
@@ -160,13 +130,4 @@ proof fn raising_keeps_fitting(
   claim is_fitting(partials, layout, ys, x)
 
   raised_is_sound(partials[lowest], before[lowest], layout, ys, x)
-  prove are_in_order(before)
-  prove are_in_order(partials)
-  prove spare_degrees(partials, layout.bound) == spare_degrees(before, layout.bound) - 1
-}
-
-proof fn fitting_ends(partials: [Partial], layout: Layout, ys: [u8?]) {
-  require is_fitting(partials, layout, ys, 0)
-  claim partials.size > 0
-  claim every partial in partials { partial.is_sound(layout, ys, 0) }
 }

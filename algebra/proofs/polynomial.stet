@@ -40,9 +40,6 @@ pub proof fn value_with_next_term(p: [u8], n: Int, x: u8) {
 pub proof fn leading_zeros_add_nothing(p: [u8], n: Int, x: u8) {
   require 0 <= n <= p.size, every i in n..p.size { p[i] == 0 }
   claim value_at(p, x) == value_at(p[..n], x)
-
-  value_in_two_parts(p, n, x)
-  value_of_zero(p[n..], x)
 }
 
 proof fn line_has_one_root(p: [u8], root: u8, x: u8) {
@@ -78,10 +75,6 @@ proof fn remainder_is_value(p: [u8], r: u8, x: u8) {
     remainder_is_value(p[1..], r, x)
     first = value_at(p[1..], r)
     rest = value_at(quotient(p[1..], r), x)
-    prove quotient(p, r)[1..] == quotient(p[1..], r)
-    prove value_at(quotient(p, r), x) == first ^ times(x, rest)
-    prove value_at(p, x) == p[0] ^ times(x, first ^ times(x ^ r, rest))
-    prove value_at(p, r) == p[0] ^ times(r, first)
     division_step(p[0], first, rest, r, x)
   } else if p.size == 1 {
     prove value_at(p[1..], x) == 0, value_at(p[1..], r) == 0
@@ -92,13 +85,7 @@ proof fn zero_by_its_quotient(p: [u8], r: u8) {
   require is_zero(quotient(p, r)), value_at(p, r) == 0
   claim is_zero(p)
 
-  if p.size > 1 {
-    prove quotient(p, r)[0] == value_at(p[1..], r)
-    prove quotient(p, r)[1..] == quotient(p[1..], r)
-    zero_by_its_quotient(p[1..], r)
-  } else if p.size == 1 {
-    prove value_at(p[1..], r) == 0
-  }
+  if p.size > 1 { zero_by_its_quotient(p[1..], r) }
 }
 
 // A polynomial with as many roots as coefficients is zero.
@@ -113,7 +100,6 @@ pub proof fn too_many_roots(p: [u8], is_root: [Bool]) {
 
   if is_root.size > 0 and p.size > 0 {
     r = is_root.size - 1
-    prove is_root == is_root[..r] + [is_root[r]]
     if is_root[r] {
       prove every x in 0..r {
         if is_root[x] { value_at(quotient(p, u8(r)), u8(x)) == 0 }
@@ -174,9 +160,6 @@ pub proof fn value_of_product(p: [u8], q: [u8], x: u8) {
     shifted: [u8] = [0] + product(p[1..], q)
     value_of_product(p[1..], q, x)
     value_of_plus_scaled(shifted, q, p[0], x)
-    prove shifted[1..] == product(p[1..], q)
-    prove value_at(shifted, x) == times(x, times(value_at(p[1..], x), value_at(q, x)))
-    field.times_associates(x, value_at(p[1..], x), value_at(q, x))
     field.times_distributes(value_at(q, x), p[0], times(x, value_at(p[1..], x)))
   }
 }
@@ -229,7 +212,6 @@ pub proof fn value_of_stretched(stretched: [u8], p: [u8], n: Int, x: u8, y: u8) 
   if p.size > 0 {
     value_of_stretched(stretched[1..], p[1..], n + 1, x, y)
     rest = value_at(p[1..], times(x, y))
-    field.times_associates(power_of(x, n), x, rest)
     field.factors_swap(y, power_of(x, n), times(x, rest))
     field.factors_swap(y, x, rest)
     field.times_associates(x, y, rest)

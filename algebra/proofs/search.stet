@@ -53,11 +53,6 @@ proof fn rest_is_root(substituted: [Row], rows: [Row], f: [u8]) {
   }
 
   claim is_root(substituted, f[1..])
-
-  prove every x: u8 {
-    value_at(substituted, x, polynomial.value_at(f[1..], x))
-      == value_at(rows, x, polynomial.value_at(f, x))
-  }
 }
 
 // The row is what's left of `before` once it's divided by x^power, with no remainder.
@@ -82,18 +77,6 @@ proof fn dividing_keeps_zeros(rows: [Row], before: [Row], power: Int, x: u8, y: 
   power_is_not_zero(x, power)
 }
 
-proof fn dividing_keeps_room(rows: [Row], before: [Row], power: Int, weight: Int) {
-  require rows.size == before.size,
-    every j in 0..rows.size { is_divided(rows[j], before[j], power) }
-  claim if has_room(before, weight) { has_room(rows, weight) }
-
-  prove every j in 0..rows.size {
-    every i in 0..row_size {
-      rows[j][i] == if i + power < row_size { before[j][i + power] } else { 0 }
-    }
-  }
-}
-
 // Q(x, f(x)) is still zero wherever x isn't, and that's at more points than its degree.
 proof fn dividing_keeps_root(rows: [Row], before: [Row], power: Int, f: [u8]) {
   require rows.size == before.size,
@@ -101,7 +84,6 @@ proof fn dividing_keeps_root(rows: [Row], before: [Row], power: Int, f: [u8]) {
   require f.size > 0, has_room(before, f.size - 1), is_root(before, f)
   claim is_root(rows, f)
 
-  dividing_keeps_room(rows, before, power, f.size - 1)
   prove every x in 1..=row_size { value_at(rows, u8(x), polynomial.value_at(f, u8(x))) == 0 } by {
     dividing_keeps_zeros(rows, before, power, u8(x), polynomial.value_at(f, u8(x)))
   }

@@ -56,11 +56,9 @@ proof fn mixed_after_step(after: [u8], p: [u8], y: u8, c: u8, done: Int, j: Int)
     mixed_after_step(after[1..], p[1..], y, c, done - 1, j - 1)
   } else {
     rest = p[1..][1..]
-    prove after[1..] == p[1..]
     mixed_at_first(rest, y, c, done - 2, -1)
     mixed_at_first(rest, y, c, done - 2, -2)
     value = polynomial.value_at(rest, y ^ c)
-    prove mixed_value(p[1..], y, c, done - 1, 0) == p[1] ^ times(y, value)
     prove mixed_value(p[1..], y, c, done - 1, -1) == p[1] ^ times(y ^ c, value)
     y_moves_down(p[0], p[1], value, y, c)
   }
@@ -90,26 +88,9 @@ spec fn is_division_step(rows: [Row], before: [Row], c: u8, j: Int) -> Bool {
     and every k in 0..rows.size { k == j - 1 or rows[k] == before[k] }
 }
 
-proof fn division_starts(rows: [Row], c: u8) {
-  claim is_partly_divided(rows, rows, c, 0, rows.size - 1)
-
-  prove every x: u8 {
-    every y: u8 {
-      mixed_value(with_x(rows, x), y, c, 0, rows.size - 1) == value_at(rows, x, y ^ c)
-    }
-  } by {
-    mixed_at_first(with_x(rows, x), y, c, 0, rows.size - 1)
-  }
-}
-
 proof fn division_keeps_shape(rows: [Row], before: [Row], original: [Row], c: u8, j: Int) {
   require is_division_step(rows, before, c, j), keeps_shape(before, original)
   claim keeps_shape(rows, original)
-
-  prove if is_zero(rows) { is_zero(before) } by { prove polynomial.is_zero(before[j]) }
-  prove every weight: Weight {
-    if has_room(before, weight) { has_room(rows, weight) }
-  }
 }
 
 proof fn division_goes_on(rows: [Row], before: [Row], original: [Row], c: u8, done: Int, j: Int) {
@@ -154,13 +135,7 @@ proof fn division_ends(rows: [Row], original: [Row], c: u8) {
 proof fn shifted_rows_replace_y(rows: [Row], before: [Row]) {
   require rows.size == before.size, has_room(before, 1)
   require every j in 0..rows.size { polynomial.is_shifted(rows[j], before[j], j) }
-  claim if is_zero(rows) { is_zero(before) } by {
-    prove every j in 0..rows.size {
-      every i in 0..row_size {
-        before[j][i] == if i + j < row_size { rows[j][i + j] } else { 0 }
-      }
-    }
-  }
+  claim if is_zero(rows) { is_zero(before) }
 
   claim every weight: Weight {
     if has_room(before, weight) { has_room(rows, weight - 1) }

@@ -20,17 +20,4 @@ proof fn terms_of_one_degree(degree: Int, weight: Weight) {
 proof fn few_terms_bound_degree(degree: Int, weight: Weight) {
   require degree >= 0, term_count(degree - 1, weight) <= order
   claim degree < row_size and degree / weight <= polynomial.max_degree
-
-  prove term_count(row_size - 1, weight) > order by {
-    cases weight
-    unfold term_count(row_size - 1, weight) 6
-  }
-
-  prove term_count(polynomial.max_degree * weight, weight) > order by {
-    cases weight
-    unfold term_count(polynomial.max_degree * weight, weight) 24
-  }
-
-  terms_grow(row_size - 1, degree - 1, weight)
-  terms_grow(polynomial.max_degree * weight, degree - 1, weight)
 }
