@@ -15,6 +15,8 @@
 4. An animal is identified when exactly one candidate is on the consignment, and only then.
 5. Every candidate is shown, whether or not it's on the consignment.
 6. A tag that's worn blank, so that every symbol reads the same, isn't taken for any animal.
+7. A number's tag never changes, since it stays in an ear for years. README.md has the formula.
+8. No format, reading, threshold or consignment can stop the caller's program.
 
 ## Other rules
 - A number that's listed twice on a consignment is one animal.

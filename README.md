@@ -62,6 +62,9 @@ A number's agreement is the count of positions where the reading has that number
 The times are from bench/main.stet, on one core with AVX2, and include checking a truck of 200. Its
 slowest case, a two-byte number in 256 symbols, takes about 0.1 ms.
 
+A threshold is high enough if it's above k (see below), and the pairs of whole numbers i, j ≥ 0 with
+i + (k − 1)j below it outnumber the readable symbols. That's Sudan's condition.
+
 Report a symbol that you can't read as `none`, since gaps allow a lower threshold. With just 16
 symbols left, `format.shortlist(reading, format.lowest_threshold(reading))` needs 12 to be right.
 A threshold below the lowest is refused.
@@ -82,22 +85,52 @@ matches nobody.
 
 ## What's proved
 
-These hold for every call that returns:
+These hold for every format, reading, threshold and consignment. They're proved of the real code,
+down to its field arithmetic, and `stet prove --list-claims` lists them.
 
-- Each candidate is within the format's range and meets the stated threshold. Its agreement is the
-  true count against the tag that `encode` gives it. The decoder counts that on every call, so this
-  doesn't depend on Sudan's algorithm being right.
-- No number is on a shortlist twice.
-- A shortlist has the threshold that you stated, and never another.
-- An animal is identified when exactly one candidate is on the consignment, and only then. It's that
-  candidate.
-- A report shows every candidate, in the right one of its two lists.
+**Shortlists**
+- Every number in the format's range that meets the threshold is on the shortlist.
+- No other number is on it, and none is on it twice. Each agreement is the true count against the tag
+  that the formula above gives.
+- The best agreement comes first, and then the lowest number.
+- A tag that isn't worn gives its own number and no other, at the default threshold.
+- If all the readable symbols are the same, the shortlist is empty.
+
+**Thresholds**
+- A shortlist has the threshold that you stated, or else the default, and never another.
+- A stated threshold is accepted exactly when it meets Sudan's condition, and `lowest_threshold` is
+  the lowest that does. A refusal names that one.
+- The default is the lowest that does when every symbol is readable. It's accepted for every reading
+  of the right size, and a reading of any other size is refused.
+
+**Consignments**
+- An animal is identified exactly when it's the only one on the consignment whose tag meets the
+  threshold.
+- Otherwise the verdict says whether several candidates are on the consignment, none is, or there are
+  no candidates.
+- A report shows every candidate, in the right one of its two lists, and in the shortlist's order.
+
+**Tags and formats**
+- `encode` follows the formula above, and refuses just the numbers outside the format's range.
+- A format is refused exactly when `max_number` is negative, or it has k symbols or fewer, or more
+  than 256. The `Problem` says which.
+
+**No call panics or runs forever.** The build still tests a few conditions as it runs, but they're
+proved never to fail.
+
+### Where the proofs stop
+
+- The claims spell out the formula and Sudan's condition in definitions.stet, using `times`,
+  `value_at` and `term_count` from algebra/. That those say what this page does is for a reader to
+  check. Tests pin a known tag, and the thresholds in the table.
+- They say that an identified animal's tag fits the reading, and not that it's the animal at the
+  reader. A neighbor's tag can be picked up, and a tag can fit by chance.
+- They don't limit time or memory, and don't cover running out of memory.
 
 ## What's only tested
 
-- **That no number which meets the threshold is missed.** Tests compare shortlists with a scan of
-  every number in small formats. At every size of 15-digit tag, and in random other formats, they hide
-  numbers that only just meet the threshold, and expect them all back.
-- The values of the thresholds, the order of candidates, and that a blank tag matches nobody.
-- The field arithmetic, and that `encode` follows the formula above.
-- That nothing panics. Some of the decoder's indexes and sums are checked at run time.
+- The wording of each `Problem`.
+- That one stuck bit doesn't suggest a neighboring number, which is tried on one tag.
+- That the optimized build's vector instructions give the same answers. test/importer.sh reads one
+  tag of the largest size that way, and the benchmark checks that it finds each hidden number.
+- The times in the table are only measured.
