@@ -88,6 +88,8 @@ pub fn Bivariate.possible_roots(take self, weight: Weight) -> List<List<u8>> {
 
       branch.rest.divide_out_x()
       constant_terms = branch.rest.rows.map(row => row[0])
+
+      // allow(slow-guard): it reads one byte for each row, and there are at most 23.
       choices = polynomial.roots(constant_terms)
       prove branch.is_ready(power, weight)
       prove every f: List<u8> {

@@ -50,8 +50,7 @@ pub simd fn values(coefficients: [u8], count: Size) -> List<u8> {
 
 // Returns each root once, in ascending order.
 pub fn roots(coefficients: [u8]) -> List<u8> {
-  require coefficients.size <= max_degree + 1
-  proved require not is_zero(coefficients)
+  require coefficients.size <= max_degree + 1, coefficients.any(c => c != 0)
   claim every x: u8 { result.has(x) == (value_at(coefficients, x) == 0) }
 
   degree = coefficients.find_last_where(c => c != 0) else never
