@@ -130,6 +130,7 @@ proved never to fail.
 ## What's only tested
 
 - The wording of each `Problem`.
+- That `max_number` allows exactly 15 digits by default.
 - That one stuck bit doesn't suggest a neighboring number, which is tried on one tag.
 - That the optimized build's vector instructions give the same answers. test/importer.sh reads one
   tag of the largest size that way, and the benchmark checks that it finds each hidden number.

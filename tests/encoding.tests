@@ -21,6 +21,14 @@ test "a number outside the format is refused" {
   expect Format(16, max_number: 999).encode(number) fails :number_out_of_range(999)
 }
 
+test "the default format takes every number of 15 digits, and none of 16" {
+  format = Format(64)
+  largest = 999_999_999_999_999
+  reading = format.encode(largest).map(symbol => some(symbol))
+  expect format.shortlist(reading).check([largest]).verdict == :identified(largest)
+  expect format.encode(largest + 1) fails :number_out_of_range(most) and most == largest
+}
+
 test "a format needs more symbols than its numbers have bytes, and at most 256" {
   expect Format(each(Int.min_value(), 0, 7)) fails :too_few_symbols(8)
   expect Format(8).symbol_count == 8 and Format(256).symbol_count == 256
