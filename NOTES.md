@@ -1,6 +1,10 @@
 # Notes
 
 ## Open questions
+- **Should a tag withstand a faulty reader?** SPEC.md speaks only of wear. A stuck bit, or a reading
+  that's backward or has slipped by one position, can identify the wrong animal (README.md, "Faulty
+  readers"). For now the reader has to rule those out. Scrambling each position's symbol in its own
+  way would make them look like ordinary wear, but would change every tag, against rule 7.
 - **What is an animal number?** SPEC.md doesn't say. It's a whole number from 0 to a maximum that
   the caller chooses. The default allows the 15 digits of an ISO 11784 tag.
 - **What is a symbol?** It's a byte, at a known position. A reader may report one as unreadable, but

@@ -83,6 +83,21 @@ in GF(256) with the modulus 0x11d. A tag needs more than k symbols, and a thresh
 k. The last term means that no tag has the same symbol more than k times, so one that's worn blank
 matches nobody.
 
+## Faulty readers
+
+A fault that changes every symbol in the same way can turn one animal's tag into another's. If that
+one is on the truck, **the wrong animal can be identified.** With `Format(64, max_number: 999)`:
+
+| Fault | The tag of | Is identified as |
+|-|-:|-:|
+| The lowest bit is stuck at 1 | 533 | 789 |
+| The tag is read backward | 222 | 478 |
+| The first symbol is dropped, and the rest move up | 2 | 770 |
+
+The first two readings are the other tag in all 64 symbols, so no decoder could tell. The reader has
+to find the tag's start and direction, and test itself for stuck bits. The risk is greatest with a
+small `max_number`, where the other number is likelier to be a real animal's.
+
 ## What's proved
 
 These hold for every format, reading, threshold and consignment. They're proved of the real code,
@@ -124,14 +139,14 @@ proved never to fail.
   `value_at` and `term_count` from algebra/. That those say what this page does is for a reader to
   check. Tests pin a known tag, and the thresholds in the table.
 - They say that an identified animal's tag fits the reading, and not that it's the animal at the
-  reader. A neighbor's tag can be picked up, and a tag can fit by chance.
+  reader. A neighbor's tag can be picked up, a tag can fit by chance, and a reader can be faulty.
 - They don't limit time or memory, and don't cover running out of memory.
 
 ## What's only tested
 
 - The wording of each `Problem`.
 - That `max_number` allows exactly 15 digits by default.
-- That one stuck bit doesn't suggest a neighboring number, which is tried on one tag.
+- The three examples of faulty readers.
 - That the optimized build's vector instructions give the same answers. test/importer.sh reads one
   tag of the largest size that way, and the benchmark checks that it finds each hidden number.
 - The times in the table are only measured.

@@ -279,9 +279,8 @@ fn Format.possible_numbers(self, reading: [u8?]) -> List<u64> {
 // The number's bytes are a polynomial's coefficients, with a 1 above them.
 //
 // The 1 keeps the polynomial from being a constant, whose tag would look like one that's worn
-// blank. The least significant byte goes with the highest power. As the constant term, it would
-// make neighboring numbers differ by the same bit in every symbol, and one stuck bit would confuse
-// them.
+// blank. Flipping a bit of the constant term flips it in every symbol, so one stuck bit can confuse
+// those two numbers. The most significant byte goes there, to keep them far apart.
 fn Format.symbols(self, number: u64) -> List<u8> {
   claim result.size == @symbol_count
   claim every at in 0..@symbol_count { result[at] == @symbol(number, at) }
