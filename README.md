@@ -96,7 +96,9 @@ one is on the truck, **the wrong animal can be identified.** With `Format(64, ma
 
 The first two readings are the other tag in all 64 symbols, so no decoder could tell. The reader has
 to find the tag's start and direction, and test itself for stuck bits. The risk is greatest with a
-small `max_number`, where the other number is likelier to be a real animal's.
+small `max_number`, where the other number is likelier to be a real animal's, and with a short tag.
+Give 15-digit numbers at least 18 symbols, so that the default threshold is 13 or more and the limit
+on stuck bits below applies.
 
 ## What's proved
 
@@ -110,6 +112,9 @@ down to its field arithmetic, and `stet prove --list-claims` lists them.
 - The best agreement comes first, and then the lowest number.
 - A tag that isn't worn gives its own number and no other, at the default threshold.
 - If all the readable symbols are the same, the shortlist is empty.
+- If the only damage is gaps and one stuck bit, and the threshold is at least 2k − 1, then any other
+  candidate is at least 256ᵏ⁻¹ away from the animal's number. For 15-digit numbers, that's a threshold
+  of 13 and a distance of 281 trillion. The animal's own number may still miss the threshold.
 
 **Thresholds**
 - A shortlist has the threshold that you stated, or else the default, and never another.
@@ -135,9 +140,9 @@ proved never to fail.
 
 ### Where the proofs stop
 
-- The claims spell out the formula and Sudan's condition in definitions.stet, using `times`,
-  `value_at` and `term_count` from algebra/. That those say what this page does is for a reader to
-  check. Tests pin a known tag, and the thresholds in the table.
+- The claims spell out the formula, Sudan's condition and a stuck bit in definitions.stet, using
+  `times`, `value_at` and `term_count` from algebra/. That those say what this page does is for a
+  reader to check. Tests pin a known tag, and the thresholds in the table.
 - They say that an identified animal's tag fits the reading, and not that it's the animal at the
   reader. A neighbor's tag can be picked up, a tag can fit by chance, and a reader can be faulty.
 - They don't limit time or memory, and don't cover running out of memory.

@@ -38,6 +38,16 @@ pub spec fn is_blank(reading: [u8?]) -> Bool {
   }
 }
 
+// Each symbol is unreadable, or the number's own, or that with these bits flipped. It's all that
+// one stuck bit can do to a tag.
+pub spec fn Format.has_only_flips(self, number: Int, bits: u8, reading: [u8?]) -> Bool {
+  require number >= 0
+
+  reading.size == @symbol_count and every at, symbol in reading {
+    symbol is none or symbol == @symbol(number, at) or symbol == @symbol(number, at) ^ bits
+  }
+}
+
 pub spec fn readable_count(reading: [u8?]) -> Int { reading.count(symbol => symbol is not none) }
 
 // Sudan's condition. The terms x^i y^j with i + (k - 1)j below the threshold have to outnumber the

@@ -31,3 +31,31 @@ pub proof fn clean_tag_reads_back(format: Format, animal: Int, reading: [u8?]) {
     eartag.tags_differ(format, animal, candidate.number, reading)
   }
 }
+
+// One stuck bit can suggest another number, but not a near one, unless the threshold is very low.
+pub proof fn stuck_bit_suggests_no_neighbor(
+  format: Format,
+  animal: Int,
+  bit: u8,
+  reading: [u8?],
+  threshold: Int?,
+) {
+  spec k = eartag.byte_count(format.max_number)
+
+  require 0 <= animal <= format.max_number, format.has_only_flips(animal, bit, reading)
+
+  claim if format.shortlist(reading, threshold) returns shortlist
+      and shortlist.threshold >= 2 * k - 1 {
+    every other in shortlist.candidates {
+      other.number == animal or (other.number - animal).abs() >= pow256(k - 1)
+    }
+  }
+
+  prove every other in 0..=format.max_number {
+    if format.true_agreement(other, reading) >= 2 * k - 1 {
+      other == animal or (other - animal).abs() >= pow256(k - 1)
+    }
+  } by {
+    eartag.flips_favor_no_neighbor(format, animal, other, bit, reading)
+  }
+}

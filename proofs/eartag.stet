@@ -120,3 +120,96 @@ internal proof fn tags_differ(format: Format, animal: Int, other: Int, reading: 
     byte_count_is_enough(format.max_number)
   }
 }
+
+// Whether two tags differ by exactly these bits, at each position.
+spec fn Format.differs_by(self, animal: Int, other: Int, bits: u8) -> [Bool] {
+  require animal >= 0, other >= 0
+  claim result.size == @symbol_count
+  claim every at in 0..@symbol_count {
+    result[at] == (@symbol(other, at) == @symbol(animal, at) ^ bits)
+  }
+
+  range_list(0, @symbol_count).map(at => @symbol(other, at) == @symbol(animal, at) ^ bits)
+}
+
+// If two tags differ by the same bits in k places, then only their constant terms can differ.
+proof fn same_difference_is_constant(format: Format, animal: Int, other: Int, bits: u8) {
+  spec k = byte_count(format.max_number)
+  spec a = big_endian_bytes(animal, k)
+  spec b = big_endian_bytes(other, k)
+
+  require animal >= 0, other >= 0
+  require format.differs_by(animal, other, bits).count(marked => marked) >= k
+
+  claim a[1..] == b[1..]
+
+  sum = range_list(0, k).map(i => a[i] ^ b[i])
+  moved = [sum[0] ^ bits] + sum[1..]
+  marks = format.differs_by(animal, other, bits)
+  prove every i in 0..k { sum[i] == a[i] ^ b[i] }
+  prove moved[1..] == sum[1..]
+  prove format.coefficients(animal)[..k] == a, format.coefficients(other)[..k] == b
+  prove format.coefficients(animal)[..k + 1] == format.coefficients(animal)
+  prove format.coefficients(other)[..k + 1] == format.coefficients(other)
+  prove every x in 0..marks.size {
+    if marks[x] { polynomial.value_at(moved, u8(x)) == 0 }
+  } by {
+    polynomial.value_with_next_term(format.coefficients(animal), k, u8(x))
+    polynomial.value_with_next_term(format.coefficients(other), k, u8(x))
+    prove polynomial.value_at(b, u8(x)) == polynomial.value_at(a, u8(x)) ^ bits
+    polynomial.value_of_sum(sum, a, b, 1, u8(x))
+    prove polynomial.value_at(sum, u8(x)) == bits
+  }
+
+  polynomial.too_many_roots(moved, marks)
+  prove every i in 1..k { moved[i] == a[i] ^ b[i] }
+  prove every i in 1..k { a[i] == b[i] }
+}
+
+proof fn count_of_either(marks: [Bool], a: [Bool], b: [Bool]) {
+  require marks.size == a.size == b.size, every x in 0..marks.size { not marks[x] or a[x] or b[x] }
+  decreases marks.size
+  claim marks.count(marked => marked) <= a.count(marked => marked) + b.count(marked => marked)
+
+  if marks.size > 0 {
+    last = marks.size - 1
+    count_of_either(marks[..last], a[..last], b[..last])
+  }
+}
+
+proof fn same_last_bytes_are_far_apart(a: Int, b: Int, k: Int) {
+  require a >= 0, b >= 0, k >= 1, big_endian_bytes(a, k)[1..] == big_endian_bytes(b, k)[1..]
+  decreases k
+  claim a == b or (a - b).abs() >= pow256(k - 1)
+
+  if k > 1 {
+    prove big_endian_bytes(a, k)[1..][k - 2] == u8(a % 256)
+    prove big_endian_bytes(b, k)[1..][k - 2] == u8(b % 256)
+    prove big_endian_bytes(a, k)[1..][..k - 2] == big_endian_bytes(a / 256, k - 1)[1..]
+    prove big_endian_bytes(b, k)[1..][..k - 2] == big_endian_bytes(b / 256, k - 1)[1..]
+    same_last_bytes_are_far_apart(a / 256, b / 256, k - 1)
+  }
+}
+
+// Each symbol is either as it was or flipped. A tag that has k of either kind differs from the
+// animal's by a constant.
+internal proof fn flips_favor_no_neighbor(
+  format: Format,
+  animal: Int,
+  other: Int,
+  bits: u8,
+  reading: [u8?],
+) {
+  spec k = byte_count(format.max_number)
+
+  require animal >= 0, other >= 0, format.has_only_flips(animal, bits, reading)
+  require format.true_agreement(other, reading) >= 2 * k - 1
+
+  claim other == animal or (other - animal).abs() >= pow256(k - 1)
+
+  kept = format.differs_by(animal, other, 0)
+  count_of_either(format.matches(other, reading), kept, format.differs_by(animal, other, bits))
+  difference: u8 = if kept.count(marked => marked) >= k { 0 } else { bits }
+  same_difference_is_constant(format, animal, other, difference)
+  same_last_bytes_are_far_apart(animal, other, k)
+}

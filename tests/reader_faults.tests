@@ -1,7 +1,8 @@
 // A reader's fault changes every symbol in the same way, and can turn one animal's tag into
-// another's. These are README.md's examples.
+// another's. The first three tests are README.md's examples.
 
 import eartag { Candidate, Format }
+import random
 
 fn readable(symbols: [u8]) -> List<u8?> { symbols.map(symbol => some(symbol)) }
 
@@ -23,4 +24,25 @@ test "a reading that slips by one position can fit another animal" {
   var reading = readable(format.encode(2)[1..])
   reading.push(none)
   expect format.shortlist(reading).check([2, 770]).verdict == :identified(770)
+}
+
+test "on 18 symbols or more, a stuck bit suggests only a far number" (seed: u32) {
+  var rng = random.new(seed)
+  format = Format(18 + rng.below(239))
+  animal = rng.below(format.max_number + 1)
+  bit = u8(1) << rng.below(8)
+  level = if rng.chance(0.5) { bit } else { 0 }
+  reading = readable(format.encode(animal).map(symbol => (symbol & ~bit) | level))
+  for candidate in format.shortlist(reading).candidates {
+    expect candidate.number == animal or candidate.number == animal ^ (Int(bit) << 48)
+  }
+}
+
+test "on fewer symbols, a stuck bit can suggest a nearer number" {
+  expect Format(17).threshold() == 12 and Format(18).threshold() == 13
+
+  format = Format(9)
+  reading = readable(format.encode(791_592_530_581_993).map(symbol => symbol & 0x7f))
+  expect format.shortlist(reading).candidates
+    == [Candidate { number: 791_661_681_713_309, agreement: 8 }]
 }
