@@ -182,13 +182,7 @@ proof fn same_last_bytes_are_far_apart(a: Int, b: Int, k: Int) {
   decreases k
   claim a == b or (a - b).abs() >= pow256(k - 1)
 
-  if k > 1 {
-    prove big_endian_bytes(a, k)[1..][k - 2] == u8(a % 256)
-    prove big_endian_bytes(b, k)[1..][k - 2] == u8(b % 256)
-    prove big_endian_bytes(a, k)[1..][..k - 2] == big_endian_bytes(a / 256, k - 1)[1..]
-    prove big_endian_bytes(b, k)[1..][..k - 2] == big_endian_bytes(b / 256, k - 1)[1..]
-    same_last_bytes_are_far_apart(a / 256, b / 256, k - 1)
-  }
+  if k > 1 { same_last_bytes_are_far_apart(a / 256, b / 256, k - 1) }
 }
 
 // Each symbol is either as it was or flipped. A tag that has k of either kind differs from the
