@@ -152,6 +152,6 @@ proved never to fail.
 - The wording of each `Problem`.
 - That `max_number` allows exactly 15 digits by default.
 - The three examples of faulty readers.
-- That the optimized build's vector instructions give the same answers. test/importer.sh reads one
-  tag of the largest size that way, and the benchmark checks that it finds each hidden number.
+- That the optimized build's vector instructions give the same answers. test/optimized.sh runs all the
+  tests that way, on whichever processor it finds.
 - The times in the table are only measured.

@@ -1,6 +1,6 @@
 #!/bin/sh
 # Adds the package to a new program that mustn't panic, and runs the optimized build on the largest
-# tag. Other tests run the vector code a lane at a time, and this one runs the real instructions.
+# tag.
 set -eu
 
 package=$PWD
