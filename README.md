@@ -154,4 +154,5 @@ proved never to fail.
 - The three examples of faulty readers.
 - That the optimized build's vector instructions give the same answers. test/optimized.sh runs all the
   tests that way, on whichever processor it finds.
-- The times in the table are only measured.
+- That a reading takes milliseconds. test/importer.sh allows 3 ms for one in the slowest format. The
+  times in the table are only measured.

@@ -1,6 +1,6 @@
 #!/bin/sh
 # Adds the package to a new program that mustn't panic, and runs the optimized build on the largest
-# tag.
+# tag. It has to give the right answer, and in milliseconds.
 set -eu
 
 package=$PWD
@@ -34,6 +34,17 @@ fn main() {
   report = format.shortlist(reading).check([6001, 7])
   others = report.outside_consignment.map(candidate => candidate.number).sorted()
   Console.print("{report.verdict} {others}")
+
+  // This is the slowest format, at about 0.1 ms. The machine may be busy, so the best try counts.
+  var best = 1h
+  for _ in 0..100 {
+    start = Clock.monotonic()
+    again = format.shortlist(reading).check([6001, 7])
+    best = min(best, Clock.monotonic() - start)
+    if again != report { Console.print("The answer changed.") }
+  }
+
+  if best > 3ms { Console.print("A reading took {best}.") }
 }
 END
 
