@@ -5,6 +5,10 @@
   that's backward or has slipped by one position, can identify the wrong animal (README.md, "Faulty
   readers"). For now the reader has to rule those out. Scrambling each position's symbol in its own
   way would make them look like ordinary wear, but would change every tag, against rule 7.
+- **Should a weak fit identify an animal?** It does, as SPEC.md says. A neighbor with 25 symbols of
+  64 is identified when the animal at the reader has 24. And tags as short as k + 1 symbols are
+  allowed, where noise can fit: with `Format(5, 65_535)`, about 4% of random readings have a
+  candidate. The alternatives are a margin over every other animal aboard, and a least tag size.
 - **What is an animal number?** SPEC.md doesn't say. It's a whole number from 0 to a maximum that
   the caller chooses. The default allows the 15 digits of an ISO 11784 tag.
 - **What is a symbol?** It's a byte, at a known position. A reader may report one as unreadable, but

@@ -83,6 +83,9 @@ in GF(256) with the modulus 0x11d. A tag needs more than k symbols, and a thresh
 k. The last term means that no tag has the same symbol more than k times, so one that's worn blank
 matches nobody.
 
+Choose `max_number` with room to grow. If you raise it enough to change k, the tags that are already
+in ears can only be read with the old format.
+
 ## Faulty readers
 
 A fault that changes every symbol in the same way can turn one animal's tag into another's. If that

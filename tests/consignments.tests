@@ -48,3 +48,13 @@ test "an unreadable tag isn't identified, even on a truck with one animal" {
   expect shortlist.check([daisy.number])
     == Report { verdict: :no_candidates, on_consignment: [], outside_consignment: [] }
 }
+
+test "an animal that's one symbol short doesn't stop its neighbor from being identified" {
+  format = Format(64)
+  var reading = List<u8?>.filled(64, none)
+  for at in 1..25 { reading[at] = format.encode(daisy.number)[at] }
+  for at in 25..50 { reading[at] = format.encode(clover.number)[at] }
+  expect format.shortlist(reading).check([daisy.number, clover.number]).verdict
+    == :identified(clover.number)
+  expect format.shortlist(reading, 24).check([daisy.number, clover.number]).verdict == :ambiguous
+}

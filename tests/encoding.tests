@@ -44,3 +44,9 @@ test "each byte of the largest number needs one more symbol" {
   expect Format(bytes + 1, largest) succeeds
   expect Format(bytes + 1, largest + 1) fails :too_few_symbols(least) and least == bytes + 2
 }
+
+test "old tags can still be read under a larger maximum, until it needs another byte" {
+  reading = Format(64, max_number: 999).encode(533).map(symbol => some(symbol))
+  expect Format(64, 65_535).shortlist(reading).check([533]).verdict == :identified(533)
+  expect Format(64, 65_536).shortlist(reading).check([533]).verdict == :no_candidates
+}
