@@ -37,8 +37,12 @@ pub fn Shortlist.check(self, consignment: [Int]) -> Report {
   claim result.on_consignment == @candidates.filter(each => consignment.has(each.number))
   claim result.outside_consignment == @candidates.filter(each => not consignment.has(each.number))
 
+  report_on(@candidates, consignment)
+}
+
+fn report_on(candidates: [Candidate], consignment: [Int]) -> Report {
   var on_consignment = List<Candidate>(), outside_consignment = List<Candidate>()
-  for candidate in @candidates {
+  for candidate in candidates {
     if consignment.has(candidate.number) {
       on_consignment.push(candidate)
     } else {

@@ -5,10 +5,10 @@
 
 pub module
 
-// No reading, threshold or consignment may stop the caller's program.
+// No reading, threshold, consignment or list of heads may stop the caller's program.
 must not panic
 
-part consignment, definitions, proofs/eartag
+part consignment, definitions, roll, proofs/eartag
 
 import ./algebra/bivariate
 import ./algebra/field

@@ -1,0 +1,53 @@
+// Calls the roll of a whole truck, by checking all of its heads against the consignment.
+
+part of eartag
+
+// One beast at the reader. Each pass is a reading of its tag, and it has none if the tag is lost.
+pub data Head { passes: List<List<u8?>> }
+
+pub data Roll {
+  reports: List<Report>,  // There's one for each head, in unloading order.
+}
+
+// The first pass that couldn't be shortlisted. Heads and passes count from 0.
+pub data RefusedPass { head: Size, pass: Size, problem: Problem }
+
+pub RefusedPass is Shown {
+  fn text(self) -> Text { "head {@head}, pass {@pass}: {@problem}" }
+}
+
+// The heads are in unloading order. Without a threshold, each pass is shortlisted at its own
+// lowest.
+pub fn Format.call_roll(self, consignment: [Int], heads: [Head], threshold: Int? = none) -> Roll
+    fails RefusedPass {
+  var reports = List<Report>()
+  for at, head in heads {
+    reports.push(report_on(@head_candidates(at, head.passes, threshold), consignment))
+  }
+
+  Roll { reports }
+}
+
+// Lists the candidates of all the passes, each once and with its best agreement.
+fn Format.head_candidates(self, head: Size, passes: [List<u8?>], threshold: Int?) -> List<Candidate>
+    fails RefusedPass {
+  var candidates = List<Candidate>()
+  for pass, reading in passes {
+    shortlist = @shortlist(reading, threshold else @lowest_threshold(reading)) catch problem {
+      fail RefusedPass { head, pass, problem }
+    }
+
+    for candidate in shortlist.candidates { keep_best(edit candidates, candidate) }
+  }
+
+  sort_best_first(edit candidates)
+  candidates
+}
+
+fn keep_best(edit candidates: List<Candidate>, candidate: Candidate) {
+  if candidates.find_where(known => known.number == candidate.number) is some(at) {
+    if candidate.agreement > candidates[at].agreement { candidates[at] = candidate }
+  } else {
+    candidates.push(candidate)
+  }
+}
