@@ -5,8 +5,18 @@ part of eartag
 // One beast at the reader. Each pass is a reading of its tag, and it has none if the tag is lost.
 pub data Head { passes: List<List<u8?>> }
 
+pub type Standing =
+  | present   // Exactly one head is identified as the animal.
+  | disputed  // Two or more are.
+  | unseen    // None is.
+
+// An animal on the consignment, and the heads that are identified as it, in order.
+pub data Animal { number: Int, standing: Standing, heads: List<Size> }
+
 pub data Roll {
   reports: List<Report>,  // There's one for each head, in unloading order.
+  animals: List<Animal>,  // Each is listed once, lowest number first.
+  is_balanced: Bool,      // Every head is identified, and every animal is present.
 }
 
 // The first pass that couldn't be shortlisted. Heads and passes count from 0.
@@ -25,7 +35,13 @@ pub fn Format.call_roll(self, consignment: [Int], heads: [Head], threshold: Int?
     reports.push(report_on(@head_candidates(at, head.passes, threshold), consignment))
   }
 
-  Roll { reports }
+  var numbers = consignment.sorted()
+  numbers.dedup()
+  animals = numbers.map(number => call_animal(number, reports))
+  is_balanced = reports.all(report => report.verdict is :identified(_))
+    and animals.all(animal => animal.standing == :present)
+
+  Roll { reports, animals, is_balanced }
 }
 
 // Lists the candidates of all the passes, each once and with its best agreement.
@@ -50,4 +66,19 @@ fn keep_best(edit candidates: List<Candidate>, candidate: Candidate) {
   } else {
     candidates.push(candidate)
   }
+}
+
+fn call_animal(number: Int, reports: [Report]) -> Animal {
+  var heads = List<Size>()
+  for head, report in reports {
+    if report.verdict == :identified(number) { heads.push(head) }
+  }
+
+  standing: Standing = match heads.size {
+    0 => :unseen
+    1 => :present
+    else => :disputed
+  }
+
+  Animal { number, standing, heads }
 }

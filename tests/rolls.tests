@@ -1,0 +1,123 @@
+// Whole trucks, as the owner described them.
+
+import eartag { Animal, Candidate, Format, Head, RefusedPass, Report }
+import ./trucks { a, b, c, head, mixed, pass, stray }
+
+const nobody = Report { verdict: :no_candidates, on_consignment: [], outside_consignment: [] }
+
+fn identified(number: Int, agreement: Size) -> Report {
+  Report {
+    verdict: :identified(number),
+    on_consignment: [Candidate { number, agreement }],
+    outside_consignment: [],
+  }
+}
+
+fn present(number: Int, at: Size) -> Animal { Animal { number, standing: :present, heads: [at] } }
+fn disputed(number: Int, heads: [Size]) -> Animal { Animal { number, standing: :disputed, heads } }
+fn unseen(number: Int) -> Animal { Animal { number, standing: :unseen, heads: [] } }
+
+fn three_worn_heads() -> List<Head> {
+  [
+    head([pass(b, 64)]),
+    head([pass(a, 10), pass(a, 30), pass(a, 26)]),
+    head([pass(c, 16, rest: none)]),
+  ]
+}
+
+test "a truck balances when its heads and its animals match one to one" {
+  roll = Format(64).call_roll([c, a, b, a], three_worn_heads())
+  expect roll.reports == [identified(b, 64), identified(a, 30), identified(c, 16)]
+  expect roll.animals == [present(a, 1), present(b, 0), present(c, 2)]
+  expect roll.is_balanced
+}
+
+test "a stated threshold applies to every pass" {
+  roll = Format(64).call_roll([c, a, b, a], three_worn_heads(), threshold: 25)
+  expect roll.reports == [identified(b, 64), identified(a, 30), nobody]
+  expect roll.animals == [present(a, 1), present(b, 0), unseen(c)]
+  expect not roll.is_balanced
+
+  expect Format(64).call_roll([c, a, b, a], three_worn_heads(), threshold: 24) fails RefusedPass {
+    head: 0,
+    pass: 0,
+    problem: :threshold_too_low(25),
+  }
+}
+
+test "a crowded reader names one animal twice" {
+  roll = Format(64).call_roll([a, b], [head([mixed([(a, 21), (b, 27)])]), head([pass(b, 64)])])
+  expect roll.reports == [identified(b, 28), identified(b, 64)]
+  expect roll.animals == [unseen(a), disputed(b, [0, 1])]
+  expect not roll.is_balanced
+}
+
+test "a head stays ambiguous, though one of its candidates is present as another" {
+  roll = Format(64).call_roll([a, b], [head([pass(a, 30), pass(b, 40)]), head([pass(b, 64)])])
+  both: List<Candidate> = [
+    Candidate { number: b, agreement: 40 },
+    Candidate { number: a, agreement: 30 },
+  ]
+  expect roll.reports == [
+    Report { verdict: :ambiguous, on_consignment: both, outside_consignment: [] },
+    identified(b, 64),
+  ]
+  expect roll.animals == [unseen(a), present(b, 1)]
+  expect not roll.is_balanced
+}
+
+test "two tags are nearly gone, and one is a stray's" {
+  roll = Format(64)
+    .call_roll([a, b, c], [head([pass(a, 9)]), head([pass(b, 8)]), head([pass(stray, 64)])])
+  outsider = Report {
+    verdict: :not_on_consignment,
+    on_consignment: [],
+    outside_consignment: [Candidate { number: stray, agreement: 64 }],
+  }
+
+  expect roll.reports == [nobody, nobody, outsider]
+  expect roll.animals == [unseen(a), unseen(b), unseen(c)]
+  expect not roll.is_balanced
+}
+
+test "two heads fit one animal equally" {
+  roll = Format(64).call_roll([a, b], [head([pass(a, 64)]), head([pass(a, 64)])])
+  expect roll.animals == [disputed(a, [0, 1]), unseen(b)]
+  expect not roll.is_balanced
+}
+
+test "one head fits two animals equally" {
+  roll = Format(64).call_roll([a, b], [head([mixed([(a, 16), (b, 15)])]), head([pass(a, 12)])])
+  expect roll.animals == [unseen(a), unseen(b)]
+  expect not roll.is_balanced
+}
+
+test "a lost tag, a blank one and a number that no tag has" {
+  roll = Format(64).call_roll([a, b, -5], [head([]), head([mixed([])])])
+  expect roll.reports == [nobody, nobody]
+  expect roll.animals == [unseen(-5), unseen(a), unseen(b)]
+  expect not roll.is_balanced
+}
+
+test "an empty truck balances" {
+  roll = Format(64).call_roll([], [])
+  expect roll.reports.is_empty() and roll.animals.is_empty()
+  expect roll.is_balanced
+}
+
+test "one head or one animal too many upsets the balance" {
+  expect Format(64).call_roll([a], [head([pass(a, 64)])]).is_balanced
+  extra_head = each(head([]), head([pass(a, 64)]), head([pass(stray, 64)]))
+  expect not Format(64).call_roll([a], [head([pass(a, 64)]), extra_head]).is_balanced
+  extra_animal = each(b, -1, Int.max_value())
+  expect not Format(64).call_roll([a, extra_animal], [head([pass(a, 64)])]).is_balanced
+}
+
+test "a pass of the wrong size refuses the whole call" {
+  heads = [head([pass(a, 64)]), head([pass(a, 64), pass(a, 64)[..63]]), head([[]])]
+  expect Format(64).call_roll([a], heads) fails RefusedPass {
+    head: 1,
+    pass: 1,
+    problem: :wrong_reading_size(64),
+  }
+}
