@@ -14,9 +14,10 @@ pub type Standing =
 pub data Animal { number: Int, standing: Standing, heads: List<Size> }
 
 pub data Roll {
-  reports: List<Report>,  // There's one for each head, in unloading order.
-  animals: List<Animal>,  // Each is listed once, lowest number first.
-  is_balanced: Bool,      // Every head is identified, and every animal is present.
+  reports: List<Report>,    // There's one for each head, in unloading order.
+  animals: List<Animal>,    // Each is listed once, lowest number first.
+  is_balanced: Bool,        // Every head is identified, and every animal is present.
+  suggestions: List<Pair>,  // These are in order of their heads, and identify nobody.
 }
 
 // The first pass that couldn't be shortlisted. Heads and passes count from 0.
@@ -41,7 +42,7 @@ pub fn Format.call_roll(self, consignment: [Int], heads: [Head], threshold: Int?
   is_balanced = reports.all(report => report.verdict is :identified(_))
     and animals.all(animal => animal.standing == :present)
 
-  Roll { reports, animals, is_balanced }
+  Roll { reports, animals, is_balanced, suggestions: @suggestions(heads, animals) }
 }
 
 // Lists the candidates of all the passes, each once and with its best agreement.

@@ -1,6 +1,6 @@
 // Whole trucks, as the owner described them.
 
-import eartag { Animal, Candidate, Format, Head, RefusedPass, Report }
+import eartag { Animal, Candidate, Format, Head, Pair, RefusedPass, Report }
 import ./trucks { a, b, c, head, mixed, pass, stray }
 
 const nobody = Report { verdict: :no_candidates, on_consignment: [], outside_consignment: [] }
@@ -29,6 +29,7 @@ test "a truck balances when its heads and its animals match one to one" {
   roll = Format(64).call_roll([c, a, b, a], three_worn_heads())
   expect roll.reports == [identified(b, 64), identified(a, 30), identified(c, 16)]
   expect roll.animals == [present(a, 1), present(b, 0), present(c, 2)]
+  expect roll.suggestions.is_empty()
   expect roll.is_balanced
 }
 
@@ -36,6 +37,7 @@ test "a stated threshold applies to every pass" {
   roll = Format(64).call_roll([c, a, b, a], three_worn_heads(), threshold: 25)
   expect roll.reports == [identified(b, 64), identified(a, 30), nobody]
   expect roll.animals == [present(a, 1), present(b, 0), unseen(c)]
+  expect roll.suggestions == [Pair { head: 2, animal: c, agreement: 16 }]
   expect not roll.is_balanced
 
   expect Format(64).call_roll([c, a, b, a], three_worn_heads(), threshold: 24) fails RefusedPass {
@@ -49,6 +51,8 @@ test "a crowded reader names one animal twice" {
   roll = Format(64).call_roll([a, b], [head([mixed([(a, 21), (b, 27)])]), head([pass(b, 64)])])
   expect roll.reports == [identified(b, 28), identified(b, 64)]
   expect roll.animals == [unseen(a), disputed(b, [0, 1])]
+  expect roll.suggestions
+    == [Pair { head: 0, animal: a, agreement: 21 }, Pair { head: 1, animal: b, agreement: 64 }]
   expect not roll.is_balanced
 }
 
@@ -63,6 +67,7 @@ test "a head stays ambiguous, though one of its candidates is present as another
     identified(b, 64),
   ]
   expect roll.animals == [unseen(a), present(b, 1)]
+  expect roll.suggestions == [Pair { head: 0, animal: a, agreement: 30 }]
   expect not roll.is_balanced
 }
 
@@ -77,18 +82,21 @@ test "two tags are nearly gone, and one is a stray's" {
 
   expect roll.reports == [nobody, nobody, outsider]
   expect roll.animals == [unseen(a), unseen(b), unseen(c)]
+  expect roll.suggestions == [Pair { head: 0, animal: a, agreement: 9 }]
   expect not roll.is_balanced
 }
 
 test "two heads fit one animal equally" {
   roll = Format(64).call_roll([a, b], [head([pass(a, 64)]), head([pass(a, 64)])])
   expect roll.animals == [disputed(a, [0, 1]), unseen(b)]
+  expect roll.suggestions.is_empty()
   expect not roll.is_balanced
 }
 
 test "one head fits two animals equally" {
   roll = Format(64).call_roll([a, b], [head([mixed([(a, 16), (b, 15)])]), head([pass(a, 12)])])
   expect roll.animals == [unseen(a), unseen(b)]
+  expect roll.suggestions.is_empty()
   expect not roll.is_balanced
 }
 
@@ -96,12 +104,14 @@ test "a lost tag, a blank one and a number that no tag has" {
   roll = Format(64).call_roll([a, b, -5], [head([]), head([mixed([])])])
   expect roll.reports == [nobody, nobody]
   expect roll.animals == [unseen(-5), unseen(a), unseen(b)]
+  expect roll.suggestions.is_empty()
   expect not roll.is_balanced
 }
 
 test "an empty truck balances" {
   roll = Format(64).call_roll([], [])
   expect roll.reports.is_empty() and roll.animals.is_empty()
+  expect roll.suggestions.is_empty()
   expect roll.is_balanced
 }
 
