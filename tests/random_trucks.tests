@@ -1,0 +1,86 @@
+import eartag { Animal, Format, Head, Pair, Roll }
+import random { Rng }
+import ./plain
+import ./plain_roll
+
+data Truck {
+  format: Format,
+  tags: List<List<u8>>,
+  consignment: List<Int>,
+  heads: List<Head>,
+  threshold: Int?,
+}
+
+// A few animals from a small register, so that heads often tie or name the same one.
+fn random_truck(edit rng: Rng) -> Truck {
+  format = Format(12 + rng.below(53), rng.below(9))
+  tags =
+    List.filled_by(format.max_number + 1, n => plain.tag(n, format.symbol_count, format.max_number))
+  threshold: Int? = if rng.chance(0.5) { none } else { format.threshold() + rng.below(12) }
+  var consignment = List<Int>(), heads = List<Head>()
+  for _ in 0..rng.below(10) { consignment.push(rng.below(tags.size + 2) - 1) }
+  for _ in 0..rng.below(7) {
+    var passes = List<List<u8?>>()
+    for _ in 0..rng.below(4) { passes.push(random_pass(tags, edit rng)) }
+    heads.push(Head { passes })
+  }
+
+  Truck { format, tags, consignment, heads, threshold }
+}
+
+// Runs of one or two tags, which are often near the 9 that a suggestion needs, and then a blank.
+fn random_pass(tags: [List<u8>], edit rng: Rng) -> List<u8?> {
+  size = tags[0].size
+  var reading = List<u8?>()
+  for _ in 0..=rng.below(2) {
+    tag = tags[rng.below(tags.size)]
+    run = if rng.chance(0.8) { 7 + rng.below(6) } else { rng.below(size + 1) }
+    for symbol in tag[reading.size..].first_items(run) { reading.push(symbol) }
+  }
+
+  reading.grow_to(size, if rng.chance(0.2) { none } else { u8(rng.below(256)) })
+  reading
+}
+
+fn Truck.roll(self) -> Roll { @format.call_roll(@consignment, @heads, @threshold) }
+
+test "a roll is what the plain version gives" (seed: u32) {
+  var rng = random.new(seed)
+  for _ in 0..20 {
+    truck = random_truck(edit rng)
+    expect truck.roll()
+      == plain_roll.call_roll(truck.tags, truck.consignment, truck.heads, reading => {
+        truck.threshold else (truck.format.lowest_threshold(reading) catch _ {
+          panic("a pass has the wrong size")
+        })
+      })
+  }
+}
+
+test "reordering heads, passes or the consignment only renumbers the heads" (seed: u32) {
+  var rng = random.new(seed)
+  for _ in 0..20 {
+    truck = random_truck(edit rng)
+
+    // The head that's now at n used to be at was[n].
+    var was = List<Size>.filled_by(truck.heads.size, at => at)
+    rng.shuffle(edit was)
+    var shuffled = Truck { ..truck, heads: was.map(at => truck.heads[at]) }
+    rng.shuffle(edit shuffled.consignment)
+    for edit head in shuffled.heads { rng.shuffle(edit head.passes) }
+
+    before = truck.roll()
+    after = shuffled.roll()
+    expect after.reports == was.map(at => before.reports[at])
+    expect after.animals.map(animal => Animal {
+      ..animal,
+      heads: animal.heads.map(at => was[at]).sorted(),
+    }) == before.animals
+
+    expect after.suggestions
+        .map(pair => Pair { ..pair, head: was[pair.head] })
+        .sorted_by(pair => pair.head)
+      == before.suggestions
+    expect after.is_balanced == before.is_balanced
+  }
+}
