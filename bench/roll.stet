@@ -1,0 +1,64 @@
+// Times roll calls of 1,000 animals and 1,000 heads. It fails if one is wrong or takes a second.
+
+import eartag { Format, Head, Roll }
+import random { Rng }
+
+const truck_size = 1000
+const first_animal = 826_012_345_600_000
+
+// Each pass has its animal's symbol in `right` places, and a wrong one in all the others.
+fn worn_head(animal: Int, right: Size, edit rng: Rng) -> Head {
+  tag = Format(64).encode(animal)
+  var passes = List<List<u8?>>()
+  for _ in 0..3 {
+    var reading = tag.map(symbol => some(symbol))
+    for at in rng.sample(List.filled_by(64, at => at), 64 - right) {
+      reading[at] = tag[at] ^ u8(1 + rng.below(255))
+    }
+
+    passes.push(reading)
+  }
+
+  Head { passes }
+}
+
+fn timed_roll(title: Str, consignment: [Int], heads: [Head]) -> Roll {
+  // The machine may be busy, so the best try counts.
+  var best = 1h, rolls = List<Roll>()
+  for _ in 0..5 {
+    start = Clock.monotonic()
+    rolls.push(Format(64).call_roll(consignment, heads))
+    best = min(best, Clock.monotonic() - start)
+  }
+
+  Console.print("{best.ms().text().pad_start(5)} ms  {title}")
+  if best >= 1s { panic("a roll call took too long") }
+  if rolls.any(roll => roll != rolls[0]) { panic("the answer changed") }
+  rolls[0]
+}
+
+fn main() {
+  var rng = random.new(1)
+  herd = List.filled_by(truck_size, n => first_animal + n)
+  var readable = List<Head>(), too_worn = List<Head>(), alike = List<Head>()
+  for animal in herd {
+    readable.push(worn_head(animal, 25, edit rng))
+    too_worn.push(worn_head(animal, 24, edit rng))
+    alike.push(worn_head(first_animal, 64, edit rng))
+  }
+
+  if not timed_roll("every head is identified", herd, readable).is_balanced {
+    panic("the truck should balance")
+  }
+
+  unread = timed_roll("no head is identified", herd, too_worn)
+  suggested = unread.suggestions.count(pair => pair.animal == herd[pair.head])
+  if unread.animals.any(animal => animal.standing != :unseen) or suggested != truck_size {
+    panic("each animal should be unseen, and suggested for its own head")
+  }
+
+  tied = timed_roll("every head names the same animal", herd, alike)
+  if tied.animals[0].heads.size != truck_size or not tied.suggestions.is_empty() {
+    panic("the animal should be disputed by every head, with no suggestion")
+  }
+}
