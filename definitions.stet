@@ -70,3 +70,36 @@ pub spec fn are_best_first(candidates: [Candidate]) -> Bool {
     }
   }
 }
+
+// A pass has the right size, and any stated threshold is high enough for it.
+pub spec fn Format.accepts(self, reading: [u8?], threshold: Int?) -> Bool {
+  reading.size == @symbol_count
+    and (threshold is not some(given) or @is_high_enough(given, readable_count(reading)))
+}
+
+pub spec fn Format.accepts_all(self, passes: [List<u8?>], threshold: Int?) -> Bool {
+  every reading in passes { @accepts(reading, threshold) }
+}
+
+// The refusal names the first of these passes that isn't accepted, and says what would be.
+pub spec fn Format.is_first_refusal(
+  self,
+  refusal: RefusedPass,
+  passes: [List<u8?>],
+  threshold: Int?,
+) -> Bool {
+  reading = passes.get(refusal.pass) else return false
+  @accepts_all(passes[..refusal.pass], threshold)
+    and not @accepts(reading, threshold)
+    and match refusal.problem {
+      :wrong_reading_size(expected) => expected == @symbol_count and reading.size != expected
+      :threshold_too_low(lowest) => reading.size == @symbol_count
+        and @is_high_enough(lowest, readable_count(reading))
+        and not @is_high_enough(lowest - 1, readable_count(reading))
+      else => false
+    }
+}
+
+pub spec fn have_size(passes: [List<u8?>], size: Int) -> Bool {
+  every reading in passes { reading.size == size }
+}

@@ -31,8 +31,18 @@ pub RefusedPass is Shown {
 // lowest.
 pub fn Format.call_roll(self, consignment: [Int], heads: [Head], threshold: Int? = none) -> Roll
     fails RefusedPass {
+  claim terminates
+  claim succeeds == every head in heads { @accepts_all(head.passes, threshold) }
+  claim if fails RefusedPass(refusal) {
+    refusal.head < heads.size
+      and @is_first_refusal(refusal, heads[refusal.head].passes, threshold)
+      and every earlier in heads[..refusal.head] { @accepts_all(earlier.passes, threshold) }
+  }
+
   var reports = List<Report>()
   for at, head in heads {
+    invariant every earlier in heads[..at] { @accepts_all(earlier.passes, threshold) }
+
     reports.push(report_on(@head_candidates(at, head.passes, threshold), consignment))
   }
 
@@ -48,8 +58,15 @@ pub fn Format.call_roll(self, consignment: [Int], heads: [Head], threshold: Int?
 // Lists the candidates of all the passes, each once and with its best agreement.
 fn Format.head_candidates(self, head: Size, passes: [List<u8?>], threshold: Int?) -> List<Candidate>
     fails RefusedPass {
+  claim succeeds == @accepts_all(passes, threshold)
+  claim if fails RefusedPass(refusal) {
+    refusal.head == head and @is_first_refusal(refusal, passes, threshold)
+  }
+
   var candidates = List<Candidate>()
   for pass, reading in passes {
+    invariant @accepts_all(passes[..pass], threshold)
+
     shortlist = @shortlist(reading, threshold else @lowest_threshold(reading)) catch problem {
       fail RefusedPass { head, pass, problem }
     }

@@ -10,6 +10,8 @@ pub const least_suggested_agreement = 9
 pub data Pair { head: Size, animal: Int, agreement: Size }
 
 fn Format.suggestions(self, heads: [Head], animals: [Animal]) -> List<Pair> {
+  proved require every head in heads { have_size(head.passes, @symbol_count) }
+
   var suggestions = clear_winners(@open_pairs(heads, animals), @symbol_count)
   suggestions.sort_by(pair => pair.head)
   suggestions
@@ -18,6 +20,8 @@ fn Format.suggestions(self, heads: [Head], animals: [Animal]) -> List<Pair> {
 // A pair that's too weak to be suggested can't stand in the way of one that isn't, so it's left
 // out.
 fn Format.open_pairs(self, heads: [Head], animals: [Animal]) -> List<Pair> {
+  proved require every head in heads { have_size(head.passes, @symbol_count) }
+
   var open_heads = List<Size>()
   for head in 0..heads.size {
     if not animals.any(animal => animal.standing == :present and animal.heads.has(head)) {
@@ -44,6 +48,8 @@ fn Format.open_pairs(self, heads: [Head], animals: [Animal]) -> List<Pair> {
 }
 
 fn best_agreement(tag: [u8], passes: [List<u8?>]) -> Size {
+  proved require have_size(passes, tag.size)
+
   var best: Size = 0
   for reading in passes { best = max(best, agreement(tag, reading)) }
   best
@@ -65,7 +71,11 @@ fn clear_winners(pairs: [Pair], most_agreement: Size) -> List<Pair> {
         and not taken_animals.has(pair.animal)
     })
 
-    for pair in equals {
+    for at, pair in equals {
+      invariant every earlier in equals[..at] {
+        per_head.has(earlier.head) and per_animal.has(earlier.animal)
+      }
+
       per_head.increment(pair.head)
       per_animal.increment(pair.animal)
     }
