@@ -3,7 +3,7 @@
 A Stet package that reads cattle ear tags with more wrong symbols than right ones. It encodes an
 animal's number as many values of a polynomial. From a worn reading, Sudan's algorithm recovers a
 shortlist of every number with enough agreement, without a register to search. The shortlist is then
-checked against the truck's consignment.
+checked against the truck's consignment, for one reading or in a roll call of the whole truck.
 
 ## Using it
 
@@ -44,8 +44,86 @@ That prints `This is 826012345600123`. demo/main.stet shows the other verdicts t
 | `format.threshold()` | Returns the threshold that's used if you leave it out. |
 | `format.lowest_threshold(reading)` | Returns the lowest one that you can state for this reading. |
 | `shortlist.check(consignment)` | Returns a `verdict`, and the candidates `on_consignment` and `outside_consignment`. |
+| `format.call_roll(consignment, heads, threshold)` | Returns `reports`, `animals`, `is_balanced` and `suggestions` for a whole truck. |
 
-A call that's refused fails with an `eartag.Problem`, which says what would be accepted.
+A call that's refused fails with an `eartag.Problem`, which says what would be accepted. A roll call
+wraps that in an `eartag.RefusedPass`.
+
+## Calling the roll
+
+A head is one beast at the reader. It has any number of passes, each a reading, and none if its tag is
+lost. Give the heads in unloading order. Heads and passes count from 0.
+
+```stet
+import sale/eartag { Format, Head }
+
+// A pass over a tag that's worn blank after its first few symbols.
+fn pass(format: Format, animal: Int, symbols_left: Int) -> List<u8?> {
+  var reading = format.encode(animal).map(symbol => some(symbol))
+  for at in symbols_left..reading.size { reading[at] = 0 }
+  reading
+}
+
+fn main() {
+  format = Format(64)
+  (daisy, clover, bramble) = (826_012_345_600_101, 826_012_345_600_102, 826_012_345_600_103)
+  heads = [
+    Head { passes: [pass(format, clover, 10), pass(format, clover, 40)] },
+    Head { passes: [pass(format, daisy, 15)] },
+    Head { passes: [] },
+  ]
+
+  roll = format.call_roll([daisy, clover, bramble], heads)
+  for head, report in roll.reports { Console.print("Head {head}: {report.verdict}") }
+  for animal in roll.animals { Console.print("{animal.number}: {animal.standing} {animal.heads}") }
+  for pair in roll.suggestions {
+    Console.print("Check whether head {pair.head} is {pair.animal} ({pair.agreement} symbols agree)")
+  }
+
+  Console.print(if roll.is_balanced { "The truck balances" } else { "The truck doesn't balance" })
+}
+```
+
+That prints:
+
+```text
+Head 0: identified(826012345600102)
+Head 1: no_candidates
+Head 2: no_candidates
+826012345600101: unseen []
+826012345600102: present [0]
+826012345600103: unseen []
+Check whether head 1 is 826012345600101 (15 symbols agree)
+The truck doesn't balance
+```
+
+- **`reports`** has one for each head. Each pass is shortlisted at the stated threshold, or else at its
+  own lowest. The head's candidates are those of all its passes, each once, with its best agreement on
+  those shortlists. Its verdict is against the whole consignment, whatever the other heads read.
+- **`animals`** lists each number on the consignment once, lowest first, with the `heads` that are
+  identified as it. Its `standing` is `present` if there's exactly one, `disputed` if there are more,
+  and `unseen` if there's none, as for a number outside the format's range.
+- **`is_balanced`** is true exactly when every head is identified and every animal is present.
+- **`suggestions`** tell the clerk which ear to check by eye, and are in order of their heads. They
+  identify nobody, and change nothing else in the roll.
+
+Suggestions come from the open animals, which are the disputed and unseen ones in the format's range,
+and the open heads, which are all but those identified as a present animal. A pair's agreement is that
+of the animal's tag with the head's best pass for it, whatever the threshold. A pair is suggested if
+that's at least 9, and higher than for every other open pair with its head or its animal. Those two are
+then no longer open, and this repeats until no pair qualifies. So a tie is never broken by order.
+
+If any pass has the wrong size, or the stated threshold is too low for it, the whole call is refused.
+The `RefusedPass` has the first such `head` and `pass`, and the `problem`.
+
+**A crowded reader can still make the wrong head count as an animal.** If it picks up a neighbor's tag
+and too little of the head's own, the head is identified as the neighbor. The roll shows a dispute only
+if another head is identified as that neighbor too. If two heads are each read as the other, the truck
+even balances.
+
+A truck of 1,000 animals and 1,000 heads, with three passes of 64 symbols each, takes about 15 ms if
+it balances, and 160 ms if no head is identified (bench/roll.stet). The time grows with the count of
+heads times the count of animals.
 
 ## Thresholds
 
@@ -159,3 +237,5 @@ proved never to fail.
   tests that way, on whichever processor it finds.
 - That a reading takes milliseconds. test/importer.sh allows 3 ms for one in the slowest format. The
   times in the table are only measured.
+- That a roll call of 1,000 animals and 1,000 heads takes under a second, in test/large_truck.sh.
+- That this page's roll call prints what's shown, in test/readme.sh.

@@ -131,3 +131,11 @@ test "a pass of the wrong size refuses the whole call" {
     problem: :wrong_reading_size(64),
   }
 }
+
+// README.md warns of this. Head 0 is really A, and head 1 is really B.
+test "a crowded reader can swap two heads, and the truck still balances" {
+  heads = [head([mixed([(a, 21), (b, 27)])]), head([mixed([(b, 21), (a, 27)])])]
+  roll = Format(64).call_roll([a, b], heads)
+  expect roll.animals == [present(a, 1), present(b, 0)]
+  expect roll.is_balanced
+}

@@ -1,0 +1,23 @@
+#!/bin/sh
+# Runs README.md's roll call in a new program that imports the package. It has to print what's shown.
+set -eu
+
+package=$PWD
+folder=$(mktemp -d)
+trap 'rm -rf "$folder"' EXIT
+cd "$folder"
+
+# Prints the section's block of code that's marked with this language.
+block() {
+  sed -n '/^## Calling the roll/,/^## /p' "$package/README.md" | sed -n "/^\`\`\`$1\$/,/^\`\`\`\$/p" | sed '1d;$d'
+}
+
+stet new . tool empty > /dev/null
+stet add "$package" sale/eartag > /dev/null
+rm -f src/*.tests
+block stet > src/main.stet
+block text > expected.txt
+[ -s expected.txt ]
+stet build --dev -o roll
+./roll > actual.txt
+diff expected.txt actual.txt
