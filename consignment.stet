@@ -41,6 +41,12 @@ pub fn Shortlist.check(self, consignment: [Int]) -> Report {
 }
 
 fn report_on(candidates: [Candidate], consignment: [Int]) -> Report {
+  claim result.on_consignment == candidates.filter(each => consignment.has(each.number))
+  claim result.outside_consignment == candidates.filter(each => not consignment.has(each.number))
+  claim if are_best_first(candidates) and candidates.all_distinct(each => each.number) {
+    result.is_sorted_out(consignment)
+  }
+
   var on_consignment = List<Candidate>(), outside_consignment = List<Candidate>()
   for candidate in candidates {
     if consignment.has(candidate.number) {

@@ -103,3 +103,69 @@ pub spec fn Format.is_first_refusal(
 pub spec fn have_size(passes: [List<u8?>], size: Int) -> Bool {
   every reading in passes { reading.size == size }
 }
+
+// The number meets the stated threshold in this pass, or else the pass's own lowest.
+pub spec fn Format.fits_pass(self, number: Int, reading: [u8?], threshold: Int?) -> Bool {
+  0 <= number <= @max_number
+    and if threshold is some(given) {
+      @true_agreement(number, reading) >= given
+    } else {
+      @is_high_enough(@true_agreement(number, reading), readable_count(reading))
+    }
+}
+
+// The candidate's agreement is that of a pass which it fits.
+pub spec fn Format.is_from_a_pass(
+  self,
+  candidate: Candidate,
+  passes: [List<u8?>],
+  threshold: Int?,
+) -> Bool {
+  any reading in passes {
+    @fits_pass(candidate.number, reading, threshold)
+      and candidate.agreement == @true_agreement(candidate.number, reading)
+  }
+}
+
+pub spec fn shows_at_least(candidates: [Candidate], number: Int, agreement: Int) -> Bool {
+  any candidate in candidates {
+    candidate.number == number and candidate.agreement >= agreement
+  }
+}
+
+// The report shows every number that fits a pass, at its best, and no other.
+pub spec fn Format.shows_all_fits(
+  self,
+  report: Report,
+  passes: [List<u8?>],
+  threshold: Int?,
+) -> Bool {
+  (every candidate in report.on_consignment { @is_from_a_pass(candidate, passes, threshold) })
+    and (every candidate in report.outside_consignment {
+      @is_from_a_pass(candidate, passes, threshold)
+    })
+    and every reading in passes {
+      every number: Int {
+        if @fits_pass(number, reading, threshold) {
+          shows_at_least(report.on_consignment, number, @true_agreement(number, reading))
+            or shows_at_least(report.outside_consignment, number, @true_agreement(number, reading))
+        }
+      }
+    }
+}
+
+// Each candidate is shown once, in order and in the right list, and the verdict follows from those.
+pub spec fn Report.is_sorted_out(self, consignment: [Int]) -> Bool {
+  are_best_first(@on_consignment)
+    and are_best_first(@outside_consignment)
+    and @on_consignment.all_distinct(candidate => candidate.number)
+    and @outside_consignment.all_distinct(candidate => candidate.number)
+    and (every candidate in @on_consignment { consignment.has(candidate.number) })
+    and (every candidate in @outside_consignment { not consignment.has(candidate.number) })
+    and match @verdict {
+      :identified(number) => @on_consignment.size == 1 and @on_consignment[0].number == number
+      :ambiguous => @on_consignment.size > 1
+      :not_on_consignment => @on_consignment.is_empty() and not @outside_consignment.is_empty()
+      :no_candidates => @on_consignment.is_empty() and @outside_consignment.is_empty()
+    }
+}

@@ -1,6 +1,6 @@
 // What's proved of several calls together, from a reading to a verdict.
 
-import ./eartag { Format }
+import ./eartag { Format, Head }
 
 spec fn fits(format: Format, number: Int, reading: [u8?], threshold: Int) -> Bool {
   0 <= number <= format.max_number and format.true_agreement(number, reading) >= threshold
@@ -57,5 +57,28 @@ pub proof fn stuck_bit_suggests_no_neighbor(
     }
   } by {
     eartag.flips_favor_no_neighbor(format, animal, other, bit, reading)
+  }
+}
+
+spec fn fits_head(format: Format, number: Int, head: Head, threshold: Int?) -> Bool {
+  any reading in head.passes { format.fits_pass(number, reading, threshold) }
+}
+
+// A head is identified as an animal exactly when that's the only one on the truck which fits any of
+// its passes. The other heads make no difference.
+pub proof fn head_is_its_only_fit_aboard(
+  format: Format,
+  truck: [Int],
+  heads: [Head],
+  threshold: Int?,
+  head: Size,
+  animal: Int,
+) {
+  require head < heads.size
+  claim if format.call_roll(truck, heads, threshold) returns roll {
+    (roll.reports[head].verdict == :identified(animal))
+      == (truck.has(animal) and every number in truck {
+        fits_head(format, number, heads[head], threshold) == (number == animal)
+      })
   }
 }

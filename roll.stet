@@ -39,11 +39,25 @@ pub fn Format.call_roll(self, consignment: [Int], heads: [Head], threshold: Int?
       and every earlier in heads[..refusal.head] { @accepts_all(earlier.passes, threshold) }
   }
 
+  claim if succeeds {
+    result.reports.size == heads.size and every head, report in result.reports {
+      @shows_all_fits(report, heads[head].passes, threshold) and report.is_sorted_out(consignment)
+    }
+  }
+
   var reports = List<Report>()
   for at, head in heads {
+    invariant reports.size == at and every earlier, report in reports {
+      @shows_all_fits(report, heads[earlier].passes, threshold)
+        and report.is_sorted_out(consignment)
+    }
+
     invariant every earlier in heads[..at] { @accepts_all(earlier.passes, threshold) }
 
-    reports.push(report_on(@head_candidates(at, head.passes, threshold), consignment))
+    report = report_on(@head_candidates(at, head.passes, threshold), consignment)
+    prove @shows_all_fits(report, head.passes, threshold)
+    prove report.is_sorted_out(consignment)
+    reports.push(report)
   }
 
   var numbers = consignment.sorted()
@@ -63,26 +77,63 @@ fn Format.head_candidates(self, head: Size, passes: [List<u8?>], threshold: Int?
     refusal.head == head and @is_first_refusal(refusal, passes, threshold)
   }
 
+  claim if succeeds {
+    are_best_first(result) and result.all_distinct(candidate => candidate.number)
+  }
+
+  claim if succeeds {
+    every candidate in result { @is_from_a_pass(candidate, passes, threshold) }
+  }
+
+  claim if succeeds {
+    every reading in passes { @has_all_fits(result, reading, threshold) }
+  }
+
   var candidates = List<Candidate>()
   for pass, reading in passes {
+    invariant candidates.all_distinct(candidate => candidate.number)
+    invariant every candidate in candidates { @is_from_a_pass(candidate, passes, threshold) }
+    invariant every earlier in passes[..pass] { @has_all_fits(candidates, earlier, threshold) }
     invariant @accepts_all(passes[..pass], threshold)
 
     shortlist = @shortlist(reading, threshold else @lowest_threshold(reading)) catch problem {
       fail RefusedPass { head, pass, problem }
     }
 
-    for candidate in shortlist.candidates { keep_best(edit candidates, candidate) }
+    prove every candidate in shortlist.candidates {
+      @fits_pass(candidate.number, reading, threshold)
+    }
+
+    prove every candidate in shortlist.candidates { @is_from_a_pass(candidate, passes, threshold) }
+    prove @has_all_fits(shortlist.candidates, reading, threshold)
+    keep_best(edit candidates, shortlist.candidates)
   }
 
   sort_best_first(edit candidates)
   candidates
 }
 
-fn keep_best(edit candidates: List<Candidate>, candidate: Candidate) {
-  if candidates.find_where(known => known.number == candidate.number) is some(at) {
-    if candidate.agreement > candidates[at].agreement { candidates[at] = candidate }
-  } else {
-    candidates.push(candidate)
+fn keep_best(edit candidates: List<Candidate>, found: [Candidate]) {
+  proved require candidates.all_distinct(each => each.number)
+  claim candidates.all_distinct(each => each.number)
+  claim every kept in candidates { (old candidates).has(kept) or found.has(kept) }
+  claim every known in old candidates { shows_at_least(candidates, known.number, known.agreement) }
+  claim every each in found { shows_at_least(candidates, each.number, each.agreement) }
+
+  for n, candidate in found {
+    invariant candidates.all_distinct(each => each.number)
+    invariant every kept in candidates { (old candidates).has(kept) or found.has(kept) }
+    invariant candidates.size >= (old candidates).size and every at, known in old candidates {
+      candidates[at].number == known.number and candidates[at].agreement >= known.agreement
+    }
+
+    invariant every each in found[..n] { shows_at_least(candidates, each.number, each.agreement) }
+
+    if candidates.find_where(known => known.number == candidate.number) is some(at) {
+      if candidate.agreement > candidates[at].agreement { candidates[at] = candidate }
+    } else {
+      candidates.push(candidate)
+    }
   }
 }
 
