@@ -169,3 +169,31 @@ pub spec fn Report.is_sorted_out(self, consignment: [Int]) -> Bool {
       :no_candidates => @on_consignment.is_empty() and @outside_consignment.is_empty()
     }
 }
+
+pub spec fn is_identified_as(reports: [Report], head: Int, number: Int) -> Bool {
+  0 <= head < reports.size and reports[head].verdict == :identified(number)
+}
+
+// The animal has just the heads that are identified as it, in order, and its standing counts them.
+pub spec fn Animal.follows_from(self, reports: [Report]) -> Bool {
+  (every head: Size { @heads.has(head) == is_identified_as(reports, head, @number) })
+    and (every at, later in @heads {
+      every earlier in @heads[..at] { earlier < later }
+    })
+    and match @standing {
+      :present => @heads.size == 1
+      :disputed => @heads.size > 1
+      :unseen => @heads.is_empty()
+    }
+}
+
+// Each number on the consignment is listed once, lowest first, and no other is.
+pub spec fn lists_each_once(animals: [Animal], consignment: [Int]) -> Bool {
+  (every animal in animals { consignment.has(animal.number) })
+    and (every number in consignment {
+      any animal in animals { animal.number == number }
+    })
+    and every at, later in animals {
+      every earlier in animals[..at] { earlier.number < later.number }
+    }
+}

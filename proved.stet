@@ -1,6 +1,6 @@
 // What's proved of several calls together, from a reading to a verdict.
 
-import ./eartag { Format, Head }
+import ./eartag { Animal, Format, Head, Report }
 
 spec fn fits(format: Format, number: Int, reading: [u8?], threshold: Int) -> Bool {
   0 <= number <= format.max_number and format.true_agreement(number, reading) >= threshold
@@ -80,5 +80,96 @@ pub proof fn head_is_its_only_fit_aboard(
       == (truck.has(animal) and every number in truck {
         fits_head(format, number, heads[head], threshold) == (number == animal)
       })
+  }
+}
+
+spec fn is_only_fit(
+  format: Format,
+  truck: [Int],
+  head: Head,
+  threshold: Int?,
+  animal: Int,
+) -> Bool {
+  truck.has(animal) and every number in truck {
+    fits_head(format, number, head, threshold) == (number == animal)
+  }
+}
+
+spec fn fits_one_animal(format: Format, truck: [Int], head: Head, threshold: Int?) -> Bool {
+  any animal in truck { is_only_fit(format, truck, head, threshold, animal) }
+}
+
+spec fn fits_one_head(format: Format, animal: Int, heads: [Head], threshold: Int?) -> Bool {
+  (any head in heads { fits_head(format, animal, head, threshold) }) and every at, later in heads {
+    every earlier in heads[..at] {
+      not (fits_head(format, animal, earlier, threshold)
+        and fits_head(format, animal, later, threshold))
+    }
+  }
+}
+
+// A truck balances exactly when each head fits just one animal aboard, and each animal just one
+// head.
+pub proof fn balance_is_one_to_one(format: Format, truck: [Int], heads: [Head], threshold: Int?) {
+  claim if format.call_roll(truck, heads, threshold) returns roll {
+    roll.is_balanced
+      == ((every head in heads { fits_one_animal(format, truck, head, threshold) })
+        and every animal in truck { fits_one_head(format, animal, heads, threshold) })
+  }
+
+  if format.call_roll(truck, heads, threshold) returns roll {
+    prove every head in 0..heads.size {
+      every animal: Int {
+        (roll.reports[head].verdict == :identified(animal))
+          == is_only_fit(format, truck, heads[head], threshold, animal)
+      }
+    } by {
+      head_is_its_only_fit_aboard(format, truck, heads, threshold, head, animal)
+    }
+
+    prove every head in 0..heads.size {
+      (roll.reports[head].verdict is :identified(_))
+        == fits_one_animal(format, truck, heads[head], threshold)
+    }
+
+    if every head in heads { fits_one_animal(format, truck, head, threshold) } {
+      prove every animal in roll.animals {
+        every head in 0..heads.size {
+          animal.heads.has(head) == fits_head(format, animal.number, heads[head], threshold)
+        }
+      }
+
+      prove every animal in roll.animals {
+        (animal.standing == :present) == fits_one_head(format, animal.number, heads, threshold)
+      } by {
+        present_fits_one_head(format, animal, roll.reports, heads, threshold)
+      }
+    }
+  }
+}
+
+proof fn present_fits_one_head(
+  format: Format,
+  animal: Animal,
+  reports: [Report],
+  heads: [Head],
+  threshold: Int?,
+) {
+  require reports.size == heads.size, animal.follows_from(reports)
+  require every head in 0..heads.size {
+    animal.heads.has(head) == fits_head(format, animal.number, heads[head], threshold)
+  }
+
+  claim (animal.standing == :present) == fits_one_head(format, animal.number, heads, threshold)
+
+  if animal.heads.size > 0 {
+    prove animal.heads.has(animal.heads[0]),
+      fits_head(format, animal.number, heads[animal.heads[0]], threshold)
+  }
+
+  if animal.heads.size > 1 {
+    prove animal.heads.has(animal.heads[1]),
+      animal.heads[0] < animal.heads[1],
+      fits_head(format, animal.number, heads[animal.heads[1]], threshold)
   }
 }

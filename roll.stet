@@ -45,6 +45,17 @@ pub fn Format.call_roll(self, consignment: [Int], heads: [Head], threshold: Int?
     }
   }
 
+  claim if succeeds { lists_each_once(result.animals, consignment) }
+  claim if succeeds {
+    every animal in result.animals { animal.follows_from(result.reports) }
+  }
+
+  claim if succeeds {
+    result.is_balanced
+      == ((every report in result.reports { report.verdict is :identified(_) })
+        and every animal in result.animals { animal.standing == :present })
+  }
+
   var reports = List<Report>()
   for at, head in heads {
     invariant reports.size == at and every earlier, report in reports {
@@ -60,9 +71,7 @@ pub fn Format.call_roll(self, consignment: [Int], heads: [Head], threshold: Int?
     reports.push(report)
   }
 
-  var numbers = consignment.sorted()
-  numbers.dedup()
-  animals = numbers.map(number => call_animal(number, reports))
+  animals = call_animals(consignment, reports)
   is_balanced = reports.all(report => report.verdict is :identified(_))
     and animals.all(animal => animal.standing == :present)
 
@@ -137,9 +146,28 @@ fn keep_best(edit candidates: List<Candidate>, found: [Candidate]) {
   }
 }
 
+fn call_animals(consignment: [Int], reports: [Report]) -> List<Animal> {
+  claim lists_each_once(result, consignment)
+  claim every animal in result { animal.follows_from(reports) }
+
+  var numbers = consignment.sorted()
+  numbers.dedup()
+  numbers.map(number => call_animal(number, reports))
+}
+
 fn call_animal(number: Int, reports: [Report]) -> Animal {
+  claim result.number == number and result.follows_from(reports)
+
   var heads = List<Size>()
   for head, report in reports {
+    invariant every other: Size {
+      heads.has(other) == (other < head and is_identified_as(reports, other, number))
+    }
+
+    invariant every at, later in heads {
+      every earlier in heads[..at] { earlier < later }
+    }
+
     if report.verdict == :identified(number) { heads.push(head) }
   }
 
