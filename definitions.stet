@@ -197,3 +197,63 @@ pub spec fn lists_each_once(animals: [Animal], consignment: [Int]) -> Bool {
       every earlier in animals[..at] { earlier.number < later.number }
     }
 }
+
+// The pair's head and animal are open before anything is suggested, and its agreement is that of
+// the head's best pass. A head with no passes has no agreement to suggest or to rival.
+pub spec fn Format.is_open_pair(self, pair: Pair, heads: [Head], animals: [Animal]) -> Bool {
+  0 <= pair.animal <= @max_number
+    and pair.head < heads.size
+    and (any animal in animals { animal.number == pair.animal and animal.standing != :present })
+    and is_open_head(pair.head, animals)
+    and @is_best_agreement(pair.agreement, pair.animal, heads[pair.head].passes)
+}
+
+pub spec fn is_open_head(head: Size, animals: [Animal]) -> Bool {
+  every animal in animals { animal.standing != :present or not animal.heads.has(head) }
+}
+
+pub spec fn Format.is_best_agreement(self, best: Int, number: Int, passes: [List<u8?>]) -> Bool {
+  require number >= 0
+
+  (any reading in passes { @true_agreement(number, reading) == best })
+    and every reading in passes { @true_agreement(number, reading) <= best }
+}
+
+pub spec fn Pair.overlaps(self, other: Pair) -> Bool {
+  @head == other.head or @animal == other.animal
+}
+
+// A better suggestion has taken the pair's head or its animal.
+pub spec fn Pair.is_closed_by(self, suggestions: [Pair]) -> Bool {
+  any better in suggestions { better.agreement > @agreement and @overlaps(better) }
+}
+
+// It's another pair with the same head or animal, and the same agreement or a higher one.
+pub spec fn Pair.is_rival_of(self, pair: Pair) -> Bool {
+  self != pair and @overlaps(pair) and @agreement >= pair.agreement
+}
+
+// Better suggestions have left this pair open, and closed each of its rivals.
+pub spec fn Format.qualifies(
+  self,
+  pair: Pair,
+  heads: [Head],
+  animals: [Animal],
+  suggestions: [Pair],
+) -> Bool {
+  @is_open_pair(pair, heads, animals)
+    and pair.agreement >= 9
+    and not pair.is_closed_by(suggestions)
+    and every rival: Pair {
+      if @is_open_pair(rival, heads, animals) and rival.is_rival_of(pair) {
+        rival.is_closed_by(suggestions)
+      }
+    }
+}
+
+// The pairs are in order of their heads, and no head or animal is in two.
+pub spec fn are_apart_by_head(pairs: [Pair]) -> Bool {
+  every at, later in pairs {
+    every earlier in pairs[..at] { earlier.head < later.head and earlier.animal != later.animal }
+  }
+}

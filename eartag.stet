@@ -8,7 +8,7 @@ pub module
 // No reading, threshold, consignment or list of heads may stop the caller's program.
 must not panic
 
-part consignment, definitions, roll, suggestions, proofs/eartag, proofs/roll
+part consignment, definitions, roll, suggestions, proofs/eartag, proofs/roll, proofs/suggestions
 
 import ./algebra/bivariate
 import ./algebra/field

@@ -56,6 +56,13 @@ pub fn Format.call_roll(self, consignment: [Int], heads: [Head], threshold: Int?
         and every animal in result.animals { animal.standing == :present })
   }
 
+  claim if succeeds { are_apart_by_head(result.suggestions) }
+  claim if succeeds {
+    every pair: Pair {
+      result.suggestions.has(pair) == @qualifies(pair, heads, result.animals, result.suggestions)
+    }
+  }
+
   var reports = List<Report>()
   for at, head in heads {
     invariant reports.size == at and every earlier, report in reports {

@@ -11,9 +11,17 @@ pub data Pair { head: Size, animal: Int, agreement: Size }
 
 fn Format.suggestions(self, heads: [Head], animals: [Animal]) -> List<Pair> {
   proved require every head in heads { have_size(head.passes, @symbol_count) }
+  proved require animals.all_distinct(animal => animal.number)
+  claim are_apart_by_head(result)
+  claim every pair: Pair { result.has(pair) == @qualifies(pair, heads, animals, result) }
 
-  var suggestions = clear_winners(@open_pairs(heads, animals), @symbol_count)
+  pairs = @open_pairs(heads, animals)
+  var suggestions = clear_winners(pairs, @symbol_count)
+  spec winners = suggestions
   suggestions.sort_by(pair => pair.head)
+  prove every pair: Pair { suggestions.has(pair) == winners.has(pair) }
+  prove every pair: Pair { pair.is_closed_by(suggestions) == pair.is_closed_by(winners) }
+  prove are_apart(suggestions)
   suggestions
 }
 
@@ -21,27 +29,77 @@ fn Format.suggestions(self, heads: [Head], animals: [Animal]) -> List<Pair> {
 // out.
 fn Format.open_pairs(self, heads: [Head], animals: [Animal]) -> List<Pair> {
   proved require every head in heads { have_size(head.passes, @symbol_count) }
+  proved require animals.all_distinct(animal => animal.number)
+  claim has_no_repeats(result)
+  claim every pair in result { pair.agreement <= @symbol_count }
+  claim every pair: Pair {
+    result.has(pair) == (@is_open_pair(pair, heads, animals) and pair.agreement >= 9)
+  }
 
   var open_heads = List<Size>()
   for head in 0..heads.size {
+    invariant open_heads.all_distinct(each => each)
+    invariant every other: Size {
+      open_heads.has(other) == (other < head and is_open_head(other, animals))
+    }
+
     if not animals.any(animal => animal.standing == :present and animal.heads.has(head)) {
       open_heads.push(head)
     }
   }
 
   var pairs = List<Pair>()
-  for animal in animals {
-    if animal.standing == :present or not 0 <= animal.number <= @max_number { continue }
-    tag = @symbols(u64(animal.number))
-    for head in open_heads {
-      pair = Pair {
-        head,
-        animal: animal.number,
-        agreement: best_agreement(tag, heads[head].passes),
-      }
-
-      if pair.agreement >= least_suggested_agreement { pairs.push(pair) }
+  for at, animal in animals {
+    invariant has_no_repeats(pairs)
+    invariant every pair in pairs { pair.agreement <= @symbol_count }
+    invariant every pair: Pair {
+      pairs.has(pair)
+        == (@is_strong_pair(pair, heads, open_heads) and any earlier in animals[..at] {
+          earlier.number == pair.animal and earlier.standing != :present
+        })
     }
+
+    if animal.standing == :present or not 0 <= animal.number <= @max_number { continue }
+    pairs.append(@pairs_with(animal.number, heads, open_heads))
+  }
+
+  pairs
+}
+
+fn Format.pairs_with(self, animal: Int, heads: [Head], open_heads: [Size]) -> List<Pair> {
+  require 0 <= animal <= @max_number
+  proved require open_heads.all_distinct(head => head)
+  proved require every head in open_heads {
+    head < heads.size and have_size(heads[head].passes, @symbol_count)
+  }
+
+  claim has_no_repeats(result)
+  claim every pair in result { pair.agreement <= @symbol_count }
+  claim every pair: Pair {
+    result.has(pair) == (pair.animal == animal and @is_strong_pair(pair, heads, open_heads))
+  }
+
+  tag = @symbols(u64(animal))
+  var pairs = List<Pair>()
+  for at, head in open_heads {
+    invariant has_no_repeats(pairs)
+    invariant every pair in pairs { pair.agreement <= @symbol_count }
+    invariant every pair: Pair {
+      pairs.has(pair) == (pair.animal == animal and @is_strong_pair(pair, heads, open_heads[..at]))
+    }
+
+    best = best_agreement(tag, heads[head].passes)
+    prove every reading in heads[head].passes {
+      agreement(tag, reading) == @true_agreement(animal, reading)
+    }
+
+    prove every other: Size {
+      if other >= 9 {
+        @is_best_agreement(other, animal, heads[head].passes) == (other == best)
+      }
+    }
+
+    if best >= least_suggested_agreement { pairs.push(Pair { head, animal, agreement: best }) }
   }
 
   pairs
@@ -49,6 +107,9 @@ fn Format.open_pairs(self, heads: [Head], animals: [Animal]) -> List<Pair> {
 
 fn best_agreement(tag: [u8], passes: [List<u8?>]) -> Size {
   proved require have_size(passes, tag.size)
+  claim result <= tag.size
+  claim result == 0 or any reading in passes { agreement(tag, reading) == result }
+  claim every reading in passes { agreement(tag, reading) <= result }
 
   var best: Size = 0
   for reading in passes { best = max(best, agreement(tag, reading)) }
@@ -60,34 +121,79 @@ fn best_agreement(tag: [u8], passes: [List<u8?>]) -> Size {
 // Only a better pair can clear a rival out of the way, so one sweep from the best agreement down
 // finds them all. Pairs that agree equally are counted before any is taken, so order breaks no tie.
 fn clear_winners(pairs: [Pair], most_agreement: Size) -> List<Pair> {
+  proved require has_no_repeats(pairs)
+  proved require every pair in pairs {
+    least_suggested_agreement <= pair.agreement <= most_agreement
+  }
+
+  claim every pair: Pair { result.has(pair) == wins(pair, pairs, result) }
+  claim are_apart(result)
+
   var winners = List<Pair>(), taken_heads = Set<Size>(), taken_animals = Set<Int>()
 
-  // These count the pairs that were still open when the sweep reached them.
-  var per_head = Map<Size, Int>(), per_animal = Map<Int, Int>()
+  // These tally the pairs that were still open when the sweep reached them.
+  var heads = Tally {}, animals = Tally {}
+  spec var reached = List<Pair>()
   for agreement in reverse least_suggested_agreement..most_agreement + 1 {
+    invariant is_swept(agreement, pairs, reached, winners)
+    invariant every head: Size {
+      taken_heads.has(head) == any pair in winners { pair.head == head }
+    }
+
+    invariant every animal: Int {
+      taken_animals.has(animal) == any pair in winners { pair.animal == animal }
+    }
+
+    invariant are_tallied(reached, heads, animals)
+
     equals = pairs.filter(pair => {
       pair.agreement == agreement
         and not taken_heads.has(pair.head)
         and not taken_animals.has(pair.animal)
     })
 
+    prove every pair in winners { pair.agreement > agreement }
+    prove every pair: Pair {
+      equals.has(pair)
+        == (pairs.has(pair) and pair.agreement == agreement and not pair.is_closed_by(winners))
+    }
+
+    prove has_no_repeats(equals)
+    prove has_no_repeats(reached + equals)
+
     for at, pair in equals {
-      invariant every earlier in equals[..at] {
-        per_head.has(earlier.head) and per_animal.has(earlier.animal)
-      }
+      invariant are_tallied(reached + equals[..at], heads, animals)
 
-      per_head.increment(pair.head)
-      per_animal.increment(pair.animal)
+      heads.add(pair.head)
+      animals.add(pair.animal)
     }
 
-    for pair in equals {
-      if per_head[pair.head] == 1 and per_animal[pair.animal] == 1 {
-        winners.push(pair)
-        taken_heads.add(pair.head)
-        taken_animals.add(pair.animal)
-      }
+    prove are_tallied(reached + equals, heads, animals)
+    clear = equals.filter(
+      pair => not heads.repeated.has(pair.head) and not animals.repeated.has(pair.animal)
+    )
+    prove every pair in equals {
+      (not heads.repeated.has(pair.head) and not animals.repeated.has(pair.animal))
+        == is_alone(pair, reached + equals)
+    } by {
+      counted_once_is_alone(pair, reached + equals, heads, animals)
     }
+
+    proof sweep_moves_down(agreement, pairs, reached, winners, equals, clear)
+    spec reached = reached + equals
+
+    taken_heads.extend(clear.map(pair => pair.head))
+    taken_animals.extend(clear.map(pair => pair.animal))
+    winners.extend(clear)
   }
 
+  proof full_sweep_finds_winners(least_suggested_agreement, pairs, reached, winners)
   winners
+}
+
+// The numbers that have been added at least once, and more than once.
+type Tally { seen: Set<Int> = Set(), repeated: Set<Int> = Set() }
+
+fn Tally.add(edit self, number: Int) {
+  if not @seen.add(number) { @repeated.add(number) }
 }
