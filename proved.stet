@@ -1,5 +1,7 @@
 // What's proved of several calls together, from a reading to a verdict.
 
+part proofs/proved
+
 import ./eartag { Animal, Format, Head, Report }
 
 spec fn fits(format: Format, number: Int, reading: [u8?], threshold: Int) -> Bool {
@@ -148,28 +150,32 @@ pub proof fn balance_is_one_to_one(format: Format, truck: [Int], heads: [Head], 
   }
 }
 
-proof fn present_fits_one_head(
+// A head whose passes are all worn blank has no candidates, and is in no suggestion.
+pub proof fn blank_head_is_nobody(
   format: Format,
-  animal: Animal,
-  reports: [Report],
+  truck: [Int],
   heads: [Head],
   threshold: Int?,
+  head: Size,
 ) {
-  require reports.size == heads.size, animal.follows_from(reports)
-  require every head in 0..heads.size {
-    animal.heads.has(head) == fits_head(format, animal.number, heads[head], threshold)
+  require head < heads.size, every reading in heads[head].passes { eartag.is_blank(reading) }
+  claim if format.call_roll(truck, heads, threshold) returns roll {
+    roll.reports[head].verdict == :no_candidates
+      and every pair in roll.suggestions { pair.head != head }
   }
 
-  claim (animal.standing == :present) == fits_one_head(format, animal.number, heads, threshold)
+  if format.call_roll(truck, heads, threshold) returns roll {
+    prove every reading in heads[head].passes {
+      every number in 0..=format.max_number {
+        format.true_agreement(number, reading) < 9
+          and not format.fits_pass(number, reading, threshold)
+      }
+    } by {
+      eartag.blank_fits_nobody(format, number, reading, threshold)
+    }
 
-  if animal.heads.size > 0 {
-    prove animal.heads.has(animal.heads[0]),
-      fits_head(format, animal.number, heads[animal.heads[0]], threshold)
-  }
-
-  if animal.heads.size > 1 {
-    prove animal.heads.has(animal.heads[1]),
-      animal.heads[0] < animal.heads[1],
-      fits_head(format, animal.number, heads[animal.heads[1]], threshold)
+    prove every pair in roll.suggestions {
+      format.qualifies(pair, heads, roll.animals, roll.suggestions)
+    }
   }
 }
