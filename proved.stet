@@ -2,7 +2,7 @@
 
 part proofs/proved
 
-import ./eartag { Animal, Format, Head, Report }
+import ./eartag { Animal, Candidate, Format, Head, Pair, Report }
 
 spec fn fits(format: Format, number: Int, reading: [u8?], threshold: Int) -> Bool {
   0 <= number <= format.max_number and format.true_agreement(number, reading) >= threshold
@@ -177,5 +177,106 @@ pub proof fn blank_head_is_nobody(
     prove every pair in roll.suggestions {
       format.qualifies(pair, heads, roll.animals, roll.suggestions)
     }
+  }
+}
+
+// The head at n is at to[n] among the others, with its passes in any order, and `back` undoes that.
+spec fn is_moved(heads: [Head], others: [Head], to: [Size], back: [Size]) -> Bool {
+  heads.size == others.size == to.size == back.size
+    and (every n in 0..to.size { to[n] < to.size and back[to[n]] == n })
+    and (every n in 0..to.size { back[n] < to.size and to[back[n]] == n })
+    and every n in 0..to.size { have_same_passes(heads[n], others[to[n]]) }
+}
+
+spec fn have_same_passes(a: Head, b: Head) -> Bool {
+  (every reading in a.passes { b.passes.has(reading) })
+    and every reading in b.passes { a.passes.has(reading) }
+}
+
+spec fn is_same_animal(animal: Animal, other: Animal, to: [Size]) -> Bool {
+  animal.number == other.number
+    and animal.standing == other.standing
+    and every head in 0..to.size { animal.heads.has(head) == other.heads.has(to[head]) }
+}
+
+spec fn are_all_moved(pairs: [Pair], others: [Pair], to: [Size]) -> Bool {
+  every pair in pairs {
+    pair.head < to.size and others.has(Pair { ..pair, head: to[pair.head] })
+  }
+}
+
+// Reordering heads, passes or the consignment changes nothing in a roll but the heads' numbers.
+pub proof fn order_only_renumbers_heads(
+  format: Format,
+  threshold: Int?,
+  truck: [Int],
+  heads: [Head],
+  other_truck: [Int],
+  other_heads: [Head],
+  to: [Size],
+  back: [Size],
+) {
+  require is_permutation(truck, other_truck), is_moved(heads, other_heads, to, back)
+  claim if format.call_roll(truck, heads, threshold) returns roll {
+    format.call_roll(other_truck, other_heads, threshold) returns other
+      and (every head in 0..heads.size { roll.reports[head] == other.reports[to[head]] })
+      and roll.animals.size == other.animals.size
+      and (every at, animal in roll.animals { is_same_animal(animal, other.animals[at], to) })
+      and roll.is_balanced == other.is_balanced
+      and are_all_moved(roll.suggestions, other.suggestions, to)
+      and are_all_moved(other.suggestions, roll.suggestions, back)
+  }
+
+  if format.call_roll(truck, heads, threshold) returns roll {
+    moving_back(heads, other_heads, to, back)
+    prove every number: Int { truck.has(number) == other_truck.has(number) }
+    prove every n in 0..heads.size { format.accepts_all(other_heads[n].passes, threshold) } by {
+      prove format.accepts_all(heads[back[n]].passes, threshold)
+      prove have_same_passes(other_heads[n], heads[back[n]])
+    }
+
+    other = format.call_roll(other_truck, other_heads, threshold)
+    prove every n in 0..heads.size { roll.reports[n] == other.reports[to[n]] } by {
+      same_report(
+        format,
+        threshold,
+        truck,
+        other_truck,
+        heads[n],
+        other_heads[to[n]],
+        roll.reports[n],
+        other.reports[to[n]],
+      )
+    }
+
+    prove every n in 0..heads.size { other.reports[n] == roll.reports[back[n]] }
+
+    same_numbers(truck, other_truck, roll.animals, other.animals)
+    prove every at in 0..roll.animals.size {
+      is_same_animal(roll.animals[at], other.animals[at], to)
+        and is_same_animal(other.animals[at], roll.animals[at], back)
+    } by {
+      same_animal(roll.animals[at], other.animals[at], roll.reports, other.reports, to, back)
+    }
+
+    prove (every report in roll.reports { report.verdict is :identified(_) })
+      == (every report in other.reports { report.verdict is :identified(_) })
+    prove (every animal in roll.animals { animal.standing == :present })
+      == (every animal in other.animals { animal.standing == :present })
+    prove roll.is_balanced == other.is_balanced
+
+    open_pairs_move(format, heads, other_heads, roll.animals, other.animals, to, back)
+    open_pairs_move(format, other_heads, heads, other.animals, roll.animals, back, to)
+    same_suggestions(
+      0,
+      Side { format, heads, animals: roll.animals, suggestions: roll.suggestions, to },
+      Side {
+        format,
+        heads: other_heads,
+        animals: other.animals,
+        suggestions: other.suggestions,
+        to: back,
+      },
+    )
   }
 }
