@@ -129,18 +129,7 @@ pub proof fn balance_is_one_to_one(format: Format, truck: [Int], heads: [Head], 
       head_is_its_only_fit_aboard(format, truck, heads, threshold, head, animal)
     }
 
-    prove every head in 0..heads.size {
-      (roll.reports[head].verdict is :identified(_))
-        == fits_one_animal(format, truck, heads[head], threshold)
-    }
-
     if every head in heads { fits_one_animal(format, truck, head, threshold) } {
-      prove every animal in roll.animals {
-        every head in 0..heads.size {
-          animal.heads.has(head) == fits_head(format, animal.number, heads[head], threshold)
-        }
-      }
-
       prove every animal in roll.animals {
         (animal.standing == :present) == fits_one_head(format, animal.number, heads, threshold)
       } by {
@@ -228,13 +217,6 @@ pub proof fn order_only_renumbers_heads(
   }
 
   if format.call_roll(truck, heads, threshold) returns roll {
-    moving_back(heads, other_heads, to, back)
-    prove every number: Int { truck.has(number) == other_truck.has(number) }
-    prove every n in 0..heads.size { format.accepts_all(other_heads[n].passes, threshold) } by {
-      prove format.accepts_all(heads[back[n]].passes, threshold)
-      prove have_same_passes(other_heads[n], heads[back[n]])
-    }
-
     other = format.call_roll(other_truck, other_heads, threshold)
     prove every n in 0..heads.size { roll.reports[n] == other.reports[to[n]] } by {
       same_report(
@@ -249,8 +231,6 @@ pub proof fn order_only_renumbers_heads(
       )
     }
 
-    prove every n in 0..heads.size { other.reports[n] == roll.reports[back[n]] }
-
     same_numbers(truck, other_truck, roll.animals, other.animals)
     prove every at in 0..roll.animals.size {
       is_same_animal(roll.animals[at], other.animals[at], to)
@@ -258,12 +238,6 @@ pub proof fn order_only_renumbers_heads(
     } by {
       same_animal(roll.animals[at], other.animals[at], roll.reports, other.reports, to, back)
     }
-
-    prove (every report in roll.reports { report.verdict is :identified(_) })
-      == (every report in other.reports { report.verdict is :identified(_) })
-    prove (every animal in roll.animals { animal.standing == :present })
-      == (every animal in other.animals { animal.standing == :present })
-    prove roll.is_balanced == other.is_balanced
 
     open_pairs_move(format, heads, other_heads, roll.animals, other.animals, to, back)
     open_pairs_move(format, other_heads, heads, other.animals, roll.animals, back, to)

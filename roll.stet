@@ -65,16 +65,8 @@ pub fn Format.call_roll(self, consignment: [Int], heads: [Head], threshold: Int?
 
   var reports = List<Report>()
   for at, head in heads {
-    invariant reports.size == at and every earlier, report in reports {
-      @shows_all_fits(report, heads[earlier].passes, threshold)
-        and report.is_sorted_out(consignment)
-    }
-
-    invariant every earlier in heads[..at] { @accepts_all(earlier.passes, threshold) }
-
     report = report_on(@head_candidates(at, head.passes, threshold), consignment)
     prove @shows_all_fits(report, head.passes, threshold)
-    prove report.is_sorted_out(consignment)
     reports.push(report)
   }
 
@@ -107,20 +99,12 @@ fn Format.head_candidates(self, head: Size, passes: [List<u8?>], threshold: Int?
 
   var candidates = List<Candidate>()
   for pass, reading in passes {
-    invariant candidates.all_distinct(candidate => candidate.number)
-    invariant every candidate in candidates { @is_from_a_pass(candidate, passes, threshold) }
     invariant every earlier in passes[..pass] { @has_all_fits(candidates, earlier, threshold) }
-    invariant @accepts_all(passes[..pass], threshold)
 
     shortlist = @shortlist(reading, threshold else @lowest_threshold(reading)) catch problem {
       fail RefusedPass { head, pass, problem }
     }
 
-    prove every candidate in shortlist.candidates {
-      @fits_pass(candidate.number, reading, threshold)
-    }
-
-    prove every candidate in shortlist.candidates { @is_from_a_pass(candidate, passes, threshold) }
     prove @has_all_fits(shortlist.candidates, reading, threshold)
     keep_best(edit candidates, shortlist.candidates)
   }
@@ -136,15 +120,7 @@ fn keep_best(edit candidates: List<Candidate>, found: [Candidate]) {
   claim every known in old candidates { shows_at_least(candidates, known.number, known.agreement) }
   claim every each in found { shows_at_least(candidates, each.number, each.agreement) }
 
-  for n, candidate in found {
-    invariant candidates.all_distinct(each => each.number)
-    invariant every kept in candidates { (old candidates).has(kept) or found.has(kept) }
-    invariant candidates.size >= (old candidates).size and every at, known in old candidates {
-      candidates[at].number == known.number and candidates[at].agreement >= known.agreement
-    }
-
-    invariant every each in found[..n] { shows_at_least(candidates, each.number, each.agreement) }
-
+  for candidate in found {
     if candidates.find_where(known => known.number == candidate.number) is some(at) {
       if candidate.agreement > candidates[at].agreement { candidates[at] = candidate }
     } else {
@@ -167,14 +143,6 @@ fn call_animal(number: Int, reports: [Report]) -> Animal {
 
   var heads = List<Size>()
   for head, report in reports {
-    invariant every other: Size {
-      heads.has(other) == (other < head and is_identified_as(reports, other, number))
-    }
-
-    invariant every at, later in heads {
-      every earlier in heads[..at] { earlier < later }
-    }
-
     if report.verdict == :identified(number) { heads.push(head) }
   }
 

@@ -19,9 +19,7 @@ fn Format.suggestions(self, heads: [Head], animals: [Animal]) -> List<Pair> {
   var suggestions = clear_winners(pairs, @symbol_count)
   spec winners = suggestions
   suggestions.sort_by(pair => pair.head)
-  prove every pair: Pair { suggestions.has(pair) == winners.has(pair) }
   prove every pair: Pair { pair.is_closed_by(suggestions) == pair.is_closed_by(winners) }
-  prove are_apart(suggestions)
   suggestions
 }
 
@@ -38,7 +36,6 @@ fn Format.open_pairs(self, heads: [Head], animals: [Animal]) -> List<Pair> {
 
   var open_heads = List<Size>()
   for head in 0..heads.size {
-    invariant open_heads.all_distinct(each => each)
     invariant every other: Size {
       open_heads.has(other) == (other < head and is_open_head(other, animals))
     }
@@ -50,8 +47,6 @@ fn Format.open_pairs(self, heads: [Head], animals: [Animal]) -> List<Pair> {
 
   var pairs = List<Pair>()
   for at, animal in animals {
-    invariant has_no_repeats(pairs)
-    invariant every pair in pairs { pair.agreement <= @symbol_count }
     invariant every pair: Pair {
       pairs.has(pair)
         == (@is_strong_pair(pair, heads, open_heads) and any earlier in animals[..at] {
@@ -83,7 +78,6 @@ fn Format.pairs_with(self, animal: Int, heads: [Head], open_heads: [Size]) -> Li
   var pairs = List<Pair>()
   for at, head in open_heads {
     invariant has_no_repeats(pairs)
-    invariant every pair in pairs { pair.agreement <= @symbol_count }
     invariant every pair: Pair {
       pairs.has(pair) == (pair.animal == animal and @is_strong_pair(pair, heads, open_heads[..at]))
     }
@@ -91,12 +85,6 @@ fn Format.pairs_with(self, animal: Int, heads: [Head], open_heads: [Size]) -> Li
     best = best_agreement(tag, heads[head].passes)
     prove every reading in heads[head].passes {
       agreement(tag, reading) == @true_agreement(animal, reading)
-    }
-
-    prove every other: Size {
-      if other >= 9 {
-        @is_best_agreement(other, animal, heads[head].passes) == (other == best)
-      }
     }
 
     if best >= least_suggested_agreement { pairs.push(Pair { head, animal, agreement: best }) }

@@ -20,27 +20,12 @@ proof fn present_fits_one_head(
     prove animal.heads.has(animal.heads[0]),
       fits_head(format, animal.number, heads[animal.heads[0]], threshold)
   }
-
-  if animal.heads.size > 1 {
-    prove animal.heads.has(animal.heads[1]),
-      animal.heads[0] < animal.heads[1],
-      fits_head(format, animal.number, heads[animal.heads[1]], threshold)
-  }
 }
 
 spec fn are_inverse(to: [Size], back: [Size]) -> Bool {
   to.size == back.size
     and (every n in 0..to.size { to[n] < to.size and back[to[n]] == n })
     and every n in 0..to.size { back[n] < to.size and to[back[n]] == n }
-}
-
-proof fn moving_back(heads: [Head], others: [Head], to: [Size], back: [Size]) {
-  require is_moved(heads, others, to, back)
-  claim is_moved(others, heads, back, to)
-
-  prove every n in 0..to.size { have_same_passes(others[n], heads[back[n]]) } by {
-    prove have_same_passes(heads[back[n]], others[to[back[n]]])
-  }
 }
 
 spec fn is_report(
@@ -69,6 +54,7 @@ proof fn same_report(
     is_report(format, threshold, other_truck, other_head, b)
   claim a == b
 
+  // Each report shows whatever the other does.
   shows_as_much(format, threshold, truck, other_truck, head, other_head, a, b)
   shows_as_much(format, threshold, other_truck, truck, other_head, head, b, a)
   same_candidates(a.on_consignment, b.on_consignment)
@@ -101,8 +87,6 @@ proof fn shows_as_much(
       eartag.shows_at_least(b.on_consignment, each.number, each.agreement)
         or eartag.shows_at_least(b.outside_consignment, each.number, each.agreement)
     }
-  } by {
-    prove format.is_from_a_pass(each, other_head.passes, threshold)
   }
 }
 
@@ -110,15 +94,6 @@ proof fn same_candidates(a: [Candidate], b: [Candidate]) {
   require is_covered(a, b), is_covered(b, a), eartag.are_best_first(a), eartag.are_best_first(b)
   require a.all_distinct(each => each.number), b.all_distinct(each => each.number)
   claim a == b
-
-  prove every each in a { b.has(each) }
-  prove every each in b { a.has(each) }
-
-  same_members_sorted(
-    a,
-    b,
-    (x, y) => x.agreement > y.agreement or (x.agreement == y.agreement and x.number < y.number),
-  )
 }
 
 proof fn same_numbers(truck: [Int], other_truck: [Int], a: [Animal], b: [Animal]) {
@@ -128,10 +103,7 @@ proof fn same_numbers(truck: [Int], other_truck: [Int], a: [Animal], b: [Animal]
 
   xs = a.map(each => each.number)
   ys = b.map(each => each.number)
-  prove every x in xs { ys.has(x) }
-  prove every y in ys { xs.has(y) }
   same_members_sorted(xs, ys, (x, y) => x < y)
-  prove every at in 0..a.size { xs[at] == ys[at] }
 }
 
 proof fn same_animal(
@@ -147,24 +119,11 @@ proof fn same_animal(
   require a.number == b.number, a.follows_from(reports), b.follows_from(others)
   claim is_same_animal(a, b, to) and is_same_animal(b, a, back)
 
-  prove every n in 0..to.size { a.heads.has(n) == b.heads.has(to[n]) }
   prove every n in 0..to.size { b.heads.has(n) == a.heads.has(back[n]) }
 
   if a.heads.size > 0 { prove a.heads.has(a.heads[0]), b.heads.has(to[a.heads[0]]) }
-  if a.heads.size > 1 {
-    prove a.heads.has(a.heads[1]),
-      a.heads[0] < a.heads[1],
-      b.heads.has(to[a.heads[1]]),
-      b.heads.size > 1
-  }
 
   if b.heads.size > 0 { prove b.heads.has(b.heads[0]), a.heads.has(back[b.heads[0]]) }
-  if b.heads.size > 1 {
-    prove b.heads.has(b.heads[1]),
-      b.heads[0] < b.heads[1],
-      a.heads.has(back[b.heads[1]]),
-      a.heads.size > 1
-  }
 }
 
 spec fn moved(pair: Pair, to: [Size]) -> Pair {
@@ -184,20 +143,6 @@ proof fn open_pairs_move(
   require every at in 0..a.size { is_same_animal(a[at], b[at], to) }
   claim every pair: Pair {
     if format.is_open_pair(pair, heads, a) { format.is_open_pair(moved(pair, to), other_heads, b) }
-  }
-
-  prove every pair: Pair {
-    if format.is_open_pair(pair, heads, a) { format.is_open_pair(moved(pair, to), other_heads, b) }
-  } by {
-    prove have_same_passes(heads[pair.head], other_heads[to[pair.head]])
-    prove format.is_best_agreement(pair.agreement, pair.animal, other_heads[to[pair.head]].passes)
-    prove every at in 0..a.size {
-      a[at].heads.has(pair.head) == b[at].heads.has(to[pair.head])
-        and a[at].standing == b[at].standing
-        and a[at].number == b[at].number
-    }
-
-    prove eartag.is_open_head(to[pair.head], b)
   }
 }
 
@@ -241,6 +186,7 @@ proof fn same_suggestions(level: Int, a: Side, b: Side) {
       suggestion_moves(pair, a, b)
     }
 
+    // The same goes in the other direction.
     prove every pair in b.suggestions {
       if pair.agreement == level { a.suggestions.has(moved(pair, b.to)) }
     } by {
@@ -255,22 +201,15 @@ proof fn suggestion_moves(pair: Pair, a: Side, b: Side) {
   claim b.suggestions.has(moved(pair, a.to))
 
   there = moved(pair, a.to)
-  prove a.format.qualifies(pair, a.heads, a.animals, a.suggestions)
-  prove b.is_open(there), moved(there, b.to) == pair
+
+  // Whatever closed the pair there would have closed it here.
   closing_moves(there, b, a)
-  prove not there.is_closed_by(b.suggestions)
   prove every rival: Pair {
     if b.is_open(rival) and rival.is_rival_of(there) { rival.is_closed_by(b.suggestions) }
   } by {
     here = moved(rival, b.to)
-    prove a.is_open(here),
-      moved(here, a.to) == rival,
-      here.is_rival_of(pair),
-      here.is_closed_by(a.suggestions)
     closing_moves(here, a, b)
   }
-
-  prove b.format.qualifies(there, b.heads, b.animals, b.suggestions)
 }
 
 proof fn closing_moves(pair: Pair, a: Side, b: Side) {

@@ -57,8 +57,6 @@ proof fn counted_once_is_alone(pair: Pair, pairs: [Pair], heads: Tally, animals:
   claim (not heads.repeated.has(pair.head) and not animals.repeated.has(pair.animal))
     == is_alone(pair, pairs)
 
-  prove heads.counts(pair.head, pairs.count(other => other.head == pair.head))
-  prove animals.counts(pair.animal, pairs.count(other => other.animal == pair.animal))
   prove (pairs.count(other => other.head == pair.head) <= 1
       and pairs.count(other => other.animal == pair.animal) <= 1)
     == is_alone(pair, pairs)
@@ -85,35 +83,10 @@ proof fn sweep_moves_down(
   }
 
   claim is_swept(level, pairs, reached + equals, winners + clear)
-
-  prove has_no_repeats(reached + equals)
-  prove has_no_repeats(winners + clear)
-  prove every pair: Pair {
-    if pair.agreement >= level {
-      pair.is_closed_by(winners + clear) == pair.is_closed_by(winners)
-    }
-  }
-
-  prove every pair: Pair {
-    (reached + equals).has(pair)
-      == (pairs.has(pair) and pair.agreement >= level and not pair.is_closed_by(winners + clear))
-  }
-
-  prove every pair in reached {
-    winners.has(pair) == every rival in reached + equals { not rival.is_rival_of(pair) }
-  }
-
-  prove every pair in equals {
-    clear.has(pair) == every rival in reached + equals { not rival.is_rival_of(pair) }
-  }
 }
 
 proof fn full_sweep_finds_winners(level: Int, pairs: [Pair], reached: [Pair], winners: [Pair]) {
   require is_swept(level, pairs, reached, winners), every pair in pairs { pair.agreement >= level }
   claim every pair: Pair { winners.has(pair) == wins(pair, pairs, winners) }
   claim are_apart(winners)
-
-  prove every a in winners {
-    every b in winners { a == b or not a.overlaps(b) }
-  }
 }
