@@ -121,8 +121,8 @@ and too little of the head's own, the head is identified as the neighbor. The ro
 if another head is identified as that neighbor too. If two heads are each read as the other, the truck
 even balances.
 
-A truck of 1,000 animals and 1,000 heads, with three passes of 64 symbols each, takes about 15 ms if
-it balances, and 160 ms if no head is identified (bench/roll.stet). The time grows with the count of
+A truck of 1,000 animals and 1,000 heads, with three passes of 64 symbols each, takes about 20 ms if
+it balances, and 200 ms if no head is identified (bench/roll.stet). The time grows with the count of
 heads times the count of animals.
 
 ## Thresholds
@@ -183,8 +183,8 @@ on stuck bits below applies.
 
 ## What's proved
 
-These hold for every format, reading, threshold and consignment. They're proved of the real code,
-down to its field arithmetic, and `stet prove --list-claims` lists them.
+These hold for every format, reading, threshold, consignment and list of heads. They're proved of
+the real code, down to its field arithmetic, and `stet prove --list-claims` lists them.
 
 **Shortlists**
 - Every number in the format's range that meets the threshold is on the shortlist.
@@ -211,6 +211,25 @@ down to its field arithmetic, and `stet prove --list-claims` lists them.
   no candidates.
 - A report shows every candidate, in the right one of its two lists, and in the shortlist's order.
 
+**Roll calls**
+- A head's report shows every number that meets the threshold in any of its passes, and no other. Each
+  is shown once, in the right list and in order, with its best agreement in the passes where it does.
+- A head is identified as an animal exactly when that's the only one on the consignment which meets
+  the threshold in any of its passes. Otherwise the verdict says why, as for one reading.
+- Each number on the consignment is listed once, lowest first, with just the heads identified as it,
+  in order. Its standing follows from how many those are.
+- The truck balances exactly when every head is identified and every animal is present. That's exactly
+  when each head fits just one animal on the consignment, and each animal fits just one head.
+  Suggestions have no part in any of that.
+- A pair is suggested exactly when it was open, its agreement is at least 9, and better suggestions
+  have left it open and closed every rival that agrees as well or better. Its agreement is the true
+  count in the head's best pass. Suggestions are in order of their heads, and no head or animal is in
+  two.
+- A head whose passes are all worn blank has no candidates, and is in no suggestion.
+- Reordering heads, passes or the consignment changes nothing in a roll but the heads' numbers.
+- A call is refused exactly when a pass has the wrong size, or the stated threshold is too low for it.
+  The refusal names the first such head and pass, and the size or lowest threshold that it needs.
+
 **Tags and formats**
 - `encode` follows the formula above, and refuses just the numbers outside the format's range.
 - A format is refused exactly when `max_number` is negative, or it has k symbols or fewer, or more
@@ -224,15 +243,17 @@ proved never to fail.
 - The claims spell out the formula, Sudan's condition and a stuck bit in definitions.stet, using
   `times`, `value_at` and `term_count` from algebra/. That those say what this page does is for a
   reader to check. Tests pin a known tag, and the thresholds in the table.
+- They say which pairs end up suggested, without going through the repeated steps of "Calling the
+  roll". That those steps give the same pairs is only tested, against a slow version that takes them.
 - They say that an identified animal's tag fits the reading, and not that it's the animal at the
   reader. A neighbor's tag can be picked up, a tag can fit by chance, and a reader can be faulty.
 - They don't limit time or memory, and don't cover running out of memory.
 
 ## What's only tested
 
-- The wording of each `Problem`.
+- The wording of each `Problem`, and of a `RefusedPass`.
 - That `max_number` allows exactly 15 digits by default.
-- The three examples of faulty readers.
+- The three examples of faulty readers, and the crowded reader that swaps two heads.
 - That the optimized build's vector instructions give the same answers. test/optimized.sh runs all the
   tests that way, on whichever processor it finds.
 - That a reading takes milliseconds. test/importer.sh allows 3 ms for one in the slowest format. The
