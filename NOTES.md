@@ -1,10 +1,13 @@
 # Notes
 
 ## Open questions
-- **Which passes count toward a candidate's best agreement?** For now, those that shortlisted it. With
-  no stated threshold, a pass with gaps may shortlist an animal at 16 while a full pass agrees with it
-  in 20 and falls short of 25. The head's report then shows 16, and a suggestion would show 20. No
-  verdict, standing or balance depends on the answer.
+- **May a low least agreement suggest a blank tag?** A blank pass can agree with an animal by chance, in
+  up to 8 places. One that reads 0x02 everywhere agrees with 826012345600101 in one, so the ticket's
+  rule would suggest it at 1. Rule 6 forbids that, and the ticket doesn't name rule 6, so for now it's
+  never suggested. That includes a head with just one readable symbol in each pass.
+- **Should a blank pass count toward suggestions at all?** For now it does wherever rule 6 allows, since
+  the ticket leaves ties and the steps as they are. So below 9, a blank head's chance fit can keep
+  another head from being suggested, and a head that isn't blank can get its agreement from a blank pass.
 
 ## Rules that must always hold
 1. Every number that meets the stated threshold is on the shortlist.
@@ -21,6 +24,10 @@
 10. Reordering heads, passes or the consignment changes nothing in a roll but the heads' numbers.
 11. A suggestion is never an identification: it changes no verdict, no animal's standing and no
     balance. No head or animal is in two suggestions.
+12. The least agreement changes nothing in a roll but its suggestions.
+13. Lowering the least agreement only adds suggestions. None that a higher one gives is lost or changed.
+14. A truck of 1,000 animals and 1,000 heads, with three passes of 64 symbols each, takes under a second
+    at any least agreement.
 
 ## Other rules
 - A number that's listed twice on a consignment is one animal.
@@ -30,5 +37,6 @@
 - In a roll call, a head with no passes has no candidates, and a threshold is only too low if it's too
   low for some pass. So with no passes at all, any threshold is accepted.
 - A pass that has the wrong size is refused for that, whatever the threshold.
-- A suggestion needs an agreement of 9 in every format, so a tag of 8 symbols or fewer never gets one.
+- The least agreement is 9 in every format unless it's stated, so a tag of 8 symbols or fewer only gets
+  a suggestion if a lower one is.
 - An empty consignment with no heads balances.
