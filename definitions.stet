@@ -38,6 +38,10 @@ pub spec fn is_blank(reading: [u8?]) -> Bool {
   }
 }
 
+pub spec fn Head.is_worn_blank(self) -> Bool {
+  every reading in @passes { is_blank(reading) }
+}
+
 // Each symbol is unreadable, or the number's own, or that with these bits flipped. It's all that
 // one stuck bit can do to a tag.
 pub spec fn Format.has_only_flips(self, number: Int, bits: u8, reading: [u8?]) -> Bool {
@@ -233,16 +237,19 @@ pub spec fn Pair.is_rival_of(self, pair: Pair) -> Bool {
   self != pair and @overlaps(pair) and @agreement >= pair.agreement
 }
 
-// Better suggestions have left this pair open, and closed each of its rivals.
+// The pair agrees well enough, and its head isn't blank. Better suggestions have left it open, and
+// closed each of its rivals.
 pub spec fn Format.qualifies(
   self,
   pair: Pair,
   heads: [Head],
   animals: [Animal],
+  least_agreement: Int,
   suggestions: [Pair],
 ) -> Bool {
   @is_open_pair(pair, heads, animals)
-    and pair.agreement >= 9
+    and pair.agreement >= max(least_agreement, 1)
+    and not heads[pair.head].is_worn_blank()
     and not pair.is_closed_by(suggestions)
     and every rival: Pair {
       if @is_open_pair(rival, heads, animals) and rival.is_rival_of(pair) {

@@ -73,11 +73,12 @@ pub proof fn head_is_its_only_fit_aboard(
   truck: [Int],
   heads: [Head],
   threshold: Int?,
+  least_agreement: Int,
   head: Size,
   animal: Int,
 ) {
   require head < heads.size
-  claim if format.call_roll(truck, heads, threshold) returns roll {
+  claim if format.call_roll(truck, heads, threshold, least_agreement) returns roll {
     (roll.reports[head].verdict == :identified(animal))
       == (truck.has(animal) and every number in truck {
         fits_head(format, number, heads[head], threshold) == (number == animal)
@@ -112,21 +113,27 @@ spec fn fits_one_head(format: Format, animal: Int, heads: [Head], threshold: Int
 
 // A truck balances exactly when each head fits just one animal aboard, and each animal just one
 // head.
-pub proof fn balance_is_one_to_one(format: Format, truck: [Int], heads: [Head], threshold: Int?) {
-  claim if format.call_roll(truck, heads, threshold) returns roll {
+pub proof fn balance_is_one_to_one(
+  format: Format,
+  truck: [Int],
+  heads: [Head],
+  threshold: Int?,
+  least_agreement: Int,
+) {
+  claim if format.call_roll(truck, heads, threshold, least_agreement) returns roll {
     roll.is_balanced
       == ((every head in heads { fits_one_animal(format, truck, head, threshold) })
         and every animal in truck { fits_one_head(format, animal, heads, threshold) })
   }
 
-  if format.call_roll(truck, heads, threshold) returns roll {
+  if format.call_roll(truck, heads, threshold, least_agreement) returns roll {
     prove every head in 0..heads.size {
       every animal: Int {
         (roll.reports[head].verdict == :identified(animal))
           == is_only_fit(format, truck, heads[head], threshold, animal)
       }
     } by {
-      head_is_its_only_fit_aboard(format, truck, heads, threshold, head, animal)
+      head_is_its_only_fit_aboard(format, truck, heads, threshold, least_agreement, head, animal)
     }
 
     if every head in heads { fits_one_animal(format, truck, head, threshold) } {
@@ -145,26 +152,24 @@ pub proof fn blank_head_is_nobody(
   truck: [Int],
   heads: [Head],
   threshold: Int?,
+  least_agreement: Int,
   head: Size,
 ) {
   require head < heads.size, every reading in heads[head].passes { eartag.is_blank(reading) }
-  claim if format.call_roll(truck, heads, threshold) returns roll {
+  claim if format.call_roll(truck, heads, threshold, least_agreement) returns roll {
     roll.reports[head].verdict == :no_candidates
       and every pair in roll.suggestions { pair.head != head }
   }
 
-  if format.call_roll(truck, heads, threshold) returns roll {
+  if format.call_roll(truck, heads, threshold, least_agreement) returns roll {
     prove every reading in heads[head].passes {
-      every number in 0..=format.max_number {
-        format.true_agreement(number, reading) < 9
-          and not format.fits_pass(number, reading, threshold)
-      }
+      every number in 0..=format.max_number { not format.fits_pass(number, reading, threshold) }
     } by {
       eartag.blank_fits_nobody(format, number, reading, threshold)
     }
 
     prove every pair in roll.suggestions {
-      format.qualifies(pair, heads, roll.animals, roll.suggestions)
+      format.qualifies(pair, heads, roll.animals, least_agreement, roll.suggestions)
     }
   }
 }
@@ -198,6 +203,7 @@ spec fn are_all_moved(pairs: [Pair], others: [Pair], to: [Size]) -> Bool {
 pub proof fn order_only_renumbers_heads(
   format: Format,
   threshold: Int?,
+  least_agreement: Int,
   truck: [Int],
   heads: [Head],
   other_truck: [Int],
@@ -206,8 +212,8 @@ pub proof fn order_only_renumbers_heads(
   back: [Size],
 ) {
   require is_permutation(truck, other_truck), is_moved(heads, other_heads, to, back)
-  claim if format.call_roll(truck, heads, threshold) returns roll {
-    format.call_roll(other_truck, other_heads, threshold) returns other
+  claim if format.call_roll(truck, heads, threshold, least_agreement) returns roll {
+    format.call_roll(other_truck, other_heads, threshold, least_agreement) returns other
       and (every head in 0..heads.size { roll.reports[head] == other.reports[to[head]] })
       and roll.animals.size == other.animals.size
       and (every at, animal in roll.animals { is_same_animal(animal, other.animals[at], to) })
@@ -216,8 +222,8 @@ pub proof fn order_only_renumbers_heads(
       and are_all_moved(other.suggestions, roll.suggestions, back)
   }
 
-  if format.call_roll(truck, heads, threshold) returns roll {
-    other = format.call_roll(other_truck, other_heads, threshold)
+  if format.call_roll(truck, heads, threshold, least_agreement) returns roll {
+    other = format.call_roll(other_truck, other_heads, threshold, least_agreement)
     prove every n in 0..heads.size { roll.reports[n] == other.reports[to[n]] } by {
       same_report(
         format,
@@ -243,11 +249,19 @@ pub proof fn order_only_renumbers_heads(
     open_pairs_move(format, other_heads, heads, other.animals, roll.animals, back, to)
     same_suggestions(
       0,
-      Side { format, heads, animals: roll.animals, suggestions: roll.suggestions, to },
+      Side {
+        format,
+        heads,
+        animals: roll.animals,
+        least_agreement,
+        suggestions: roll.suggestions,
+        to,
+      },
       Side {
         format,
         heads: other_heads,
         animals: other.animals,
+        least_agreement,
         suggestions: other.suggestions,
         to: back,
       },

@@ -28,9 +28,14 @@ pub RefusedPass is Shown {
 }
 
 // The heads are in unloading order. Without a threshold, each pass is shortlisted at its own
-// lowest.
-pub fn Format.call_roll(self, consignment: [Int], heads: [Head], threshold: Int? = none) -> Roll
-    fails RefusedPass {
+// lowest. A suggestion needs least_agreement, which counts as 1 if it's lower.
+pub fn Format.call_roll(
+  self,
+  consignment: [Int],
+  heads: [Head],
+  threshold: Int? = none,
+  least_agreement: Int = least_suggested_agreement,
+) -> Roll fails RefusedPass {
   claim terminates
   claim succeeds == every head in heads { @accepts_all(head.passes, threshold) }
   claim if fails RefusedPass(refusal) {
@@ -59,7 +64,8 @@ pub fn Format.call_roll(self, consignment: [Int], heads: [Head], threshold: Int?
   claim if succeeds { are_apart_by_head(result.suggestions) }
   claim if succeeds {
     every pair: Pair {
-      result.suggestions.has(pair) == @qualifies(pair, heads, result.animals, result.suggestions)
+      result.suggestions.has(pair)
+        == @qualifies(pair, heads, result.animals, least_agreement, result.suggestions)
     }
   }
 
@@ -74,7 +80,8 @@ pub fn Format.call_roll(self, consignment: [Int], heads: [Head], threshold: Int?
   is_balanced = reports.all(report => report.verdict is :identified(_))
     and animals.all(animal => animal.standing == :present)
 
-  Roll { reports, animals, is_balanced, suggestions: @suggestions(heads, animals) }
+  suggestions = @suggestions(heads, animals, max(least_agreement, 1))
+  Roll { reports, animals, is_balanced, suggestions }
 }
 
 // Lists the candidates of all the passes, each once and with its best agreement.

@@ -3,20 +3,23 @@
 
 part of eartag
 
-// A number has at most 8 bytes, so a tag that's worn blank never agrees with one this well.
+// The least agreement for a suggestion, unless a roll call states another.
 pub const least_suggested_agreement = 9
 
 // A head, an animal, and how well the animal's tag agrees with the head's best pass for it.
 pub data Pair { head: Size, animal: Int, agreement: Size }
 
-fn Format.suggestions(self, heads: [Head], animals: [Animal]) -> List<Pair> {
+fn Format.suggestions(self, heads: [Head], animals: [Animal], least: Int) -> List<Pair> {
+  proved require least >= 1
   proved require every head in heads { have_size(head.passes, @symbol_count) }
   proved require animals.all_distinct(animal => animal.number)
   claim are_apart_by_head(result)
-  claim every pair: Pair { result.has(pair) == @qualifies(pair, heads, animals, result) }
+  claim every pair: Pair {
+    result.has(pair) == @qualifies(pair, heads, animals, least, result)
+  }
 
-  pairs = @open_pairs(heads, animals)
-  var suggestions = clear_winners(pairs, @symbol_count)
+  pairs = @open_pairs(heads, animals, least)
+  var suggestions = clear_winners(pairs, blank_heads(heads), least, @symbol_count)
   spec winners = suggestions
   suggestions.sort_by(pair => pair.head)
   prove every pair: Pair { pair.is_closed_by(suggestions) == pair.is_closed_by(winners) }
@@ -25,13 +28,14 @@ fn Format.suggestions(self, heads: [Head], animals: [Animal]) -> List<Pair> {
 
 // A pair that's too weak to be suggested can't stand in the way of one that isn't, so it's left
 // out.
-fn Format.open_pairs(self, heads: [Head], animals: [Animal]) -> List<Pair> {
+fn Format.open_pairs(self, heads: [Head], animals: [Animal], least: Int) -> List<Pair> {
+  proved require least >= 1
   proved require every head in heads { have_size(head.passes, @symbol_count) }
   proved require animals.all_distinct(animal => animal.number)
   claim has_no_repeats(result)
   claim every pair in result { pair.agreement <= @symbol_count }
   claim every pair: Pair {
-    result.has(pair) == (@is_open_pair(pair, heads, animals) and pair.agreement >= 9)
+    result.has(pair) == (@is_open_pair(pair, heads, animals) and pair.agreement >= least)
   }
 
   var open_heads = List<Size>()
@@ -49,20 +53,27 @@ fn Format.open_pairs(self, heads: [Head], animals: [Animal]) -> List<Pair> {
   for at, animal in animals {
     invariant every pair: Pair {
       pairs.has(pair)
-        == (@is_strong_pair(pair, heads, open_heads) and any earlier in animals[..at] {
+        == (@is_strong_pair(pair, heads, open_heads, least) and any earlier in animals[..at] {
           earlier.number == pair.animal and earlier.standing != :present
         })
     }
 
     if animal.standing == :present or not 0 <= animal.number <= @max_number { continue }
-    pairs.append(@pairs_with(animal.number, heads, open_heads))
+    pairs.append(@pairs_with(animal.number, heads, open_heads, least))
   }
 
   pairs
 }
 
-fn Format.pairs_with(self, animal: Int, heads: [Head], open_heads: [Size]) -> List<Pair> {
+fn Format.pairs_with(
+  self,
+  animal: Int,
+  heads: [Head],
+  open_heads: [Size],
+  least: Int,
+) -> List<Pair> {
   require 0 <= animal <= @max_number
+  proved require least >= 1
   proved require open_heads.all_distinct(head => head)
   proved require every head in open_heads {
     head < heads.size and have_size(heads[head].passes, @symbol_count)
@@ -71,7 +82,7 @@ fn Format.pairs_with(self, animal: Int, heads: [Head], open_heads: [Size]) -> Li
   claim has_no_repeats(result)
   claim every pair in result { pair.agreement <= @symbol_count }
   claim every pair: Pair {
-    result.has(pair) == (pair.animal == animal and @is_strong_pair(pair, heads, open_heads))
+    result.has(pair) == (pair.animal == animal and @is_strong_pair(pair, heads, open_heads, least))
   }
 
   tag = @symbols(u64(animal))
@@ -79,7 +90,8 @@ fn Format.pairs_with(self, animal: Int, heads: [Head], open_heads: [Size]) -> Li
   for at, head in open_heads {
     invariant has_no_repeats(pairs)
     invariant every pair: Pair {
-      pairs.has(pair) == (pair.animal == animal and @is_strong_pair(pair, heads, open_heads[..at]))
+      pairs.has(pair)
+        == (pair.animal == animal and @is_strong_pair(pair, heads, open_heads[..at], least))
     }
 
     best = best_agreement(tag, heads[head].passes)
@@ -87,7 +99,7 @@ fn Format.pairs_with(self, animal: Int, heads: [Head], open_heads: [Size]) -> Li
       agreement(tag, reading) == @true_agreement(animal, reading)
     }
 
-    if best >= least_suggested_agreement { pairs.push(Pair { head, animal, agreement: best }) }
+    if best >= least { pairs.push(Pair { head, animal, agreement: best }) }
   }
 
   pairs
@@ -104,17 +116,36 @@ fn best_agreement(tag: [u8], passes: [List<u8?>]) -> Size {
   best
 }
 
-// Repeatedly takes a pair that beats every other open one with its head or its animal.
+// The heads whose tags are worn blank. Such a tag can still agree with an animal in up to 8 places.
+fn blank_heads(heads: [Head]) -> Set<Size> {
+  claim every at: Size {
+    result.has(at) == (at < heads.size and heads[at].is_worn_blank())
+  }
+
+  var blanks = Set<Size>()
+  for at, head in heads {
+    if head.passes.all(reading => reads_all_alike(reading)) { blanks.add(at) }
+  }
+
+  blanks
+}
+
+fn reads_all_alike(reading: [u8?]) -> Bool {
+  claim result == is_blank(reading)
+
+  first = reading.first_where(symbol => symbol is not none) else return true
+  reading.all(symbol => symbol is none or symbol == first)
+}
+
+// Repeatedly takes a pair that beats every other open one with its head or its animal. A blank
+// head's pair is never taken, so it stays open as a rival, just as a tied one does.
 //
 // Only a better pair can clear a rival out of the way, so one sweep from the best agreement down
 // finds them all. Pairs that agree equally are counted before any is taken, so order breaks no tie.
-fn clear_winners(pairs: [Pair], most_agreement: Size) -> List<Pair> {
+fn clear_winners(pairs: [Pair], blanks: Set<Size>, least: Int, most: Size) -> List<Pair> {
   proved require has_no_repeats(pairs)
-  proved require every pair in pairs {
-    least_suggested_agreement <= pair.agreement <= most_agreement
-  }
-
-  claim every pair: Pair { result.has(pair) == wins(pair, pairs, result) }
+  proved require every pair in pairs { least <= pair.agreement <= most }
+  claim every pair: Pair { result.has(pair) == wins(pair, pairs, blanks, result) }
   claim are_apart(result)
 
   var winners = List<Pair>(), taken_heads = Set<Size>(), taken_animals = Set<Int>()
@@ -122,8 +153,8 @@ fn clear_winners(pairs: [Pair], most_agreement: Size) -> List<Pair> {
   // These tally the pairs that were still open when the sweep reached them.
   var heads = Tally {}, animals = Tally {}
   spec var reached = List<Pair>()
-  for agreement in reverse least_suggested_agreement..most_agreement + 1 {
-    invariant is_swept(agreement, pairs, reached, winners)
+  for agreement in reverse least..most + 1 {
+    invariant is_swept(agreement, pairs, blanks, reached, winners)
     invariant every head: Size {
       taken_heads.has(head) == any pair in winners { pair.head == head }
     }
@@ -157,9 +188,12 @@ fn clear_winners(pairs: [Pair], most_agreement: Size) -> List<Pair> {
     }
 
     prove are_tallied(reached + equals, heads, animals)
-    clear = equals.filter(
-      pair => not heads.repeated.has(pair.head) and not animals.repeated.has(pair.animal)
-    )
+    clear = equals.filter(pair => {
+      not heads.repeated.has(pair.head)
+        and not animals.repeated.has(pair.animal)
+        and not blanks.has(pair.head)
+    })
+
     prove every pair in equals {
       (not heads.repeated.has(pair.head) and not animals.repeated.has(pair.animal))
         == is_alone(pair, reached + equals)
@@ -167,7 +201,7 @@ fn clear_winners(pairs: [Pair], most_agreement: Size) -> List<Pair> {
       counted_once_is_alone(pair, reached + equals, heads, animals)
     }
 
-    proof sweep_moves_down(agreement, pairs, reached, winners, equals, clear)
+    proof sweep_moves_down(agreement, pairs, blanks, reached, winners, equals, clear)
     spec reached = reached + equals
 
     taken_heads.extend(clear.map(pair => pair.head))
@@ -175,7 +209,7 @@ fn clear_winners(pairs: [Pair], most_agreement: Size) -> List<Pair> {
     winners.extend(clear)
   }
 
-  proof full_sweep_finds_winners(least_suggested_agreement, pairs, reached, winners)
+  proof full_sweep_finds_winners(least, pairs, blanks, reached, winners)
   winners
 }
 

@@ -147,7 +147,14 @@ proof fn open_pairs_move(
 }
 
 // One of two rolls, and where its heads are in the other.
-spec data Side { format: Format, heads: [Head], animals: [Animal], suggestions: [Pair], to: [Size] }
+spec data Side {
+  format: Format,
+  heads: [Head],
+  animals: [Animal],
+  least_agreement: Int,
+  suggestions: [Pair],
+  to: [Size],
+}
 
 spec fn Side.is_open(self, pair: Pair) -> Bool { @format.is_open_pair(pair, @heads, @animals) }
 
@@ -158,7 +165,8 @@ spec fn Side.mirrors(self, other: Side) -> Bool {
       if @is_open(pair) { other.is_open(moved(pair, @to)) }
     })
     and every pair: Pair {
-      @suggestions.has(pair) == @format.qualifies(pair, @heads, @animals, @suggestions)
+      @suggestions.has(pair)
+        == @format.qualifies(pair, @heads, @animals, @least_agreement, @suggestions)
     }
 }
 

@@ -58,6 +58,8 @@ test "a blank tag isn't suggested, even as an animal with eight of that symbol" 
   format = Format(64, Int.max_value())
   expect format.encode(number).count(symbol => symbol == 0) == 8
 
-  roll = format.call_roll([number], [head([mixed([]), mixed([], rest: none)])])
+  heads = [head([mixed([]), mixed([], rest: none)])]
+  roll = format.call_roll([number], heads)
   expect roll.reports[0].verdict == :no_candidates and roll.suggestions.is_empty()
+  expect format.call_roll([number], heads, least_agreement: each(0..10)) == roll
 }
