@@ -8,6 +8,7 @@ pub fn call_roll(
   tags: [List<u8>],
   consignment: [Int],
   heads: [Head],
+  least_agreement: Int,
   threshold_of: fn([u8?]) -> Int,
 ) -> Roll {
   reports = heads.map(head => report(tags, consignment, head, threshold_of))
@@ -17,7 +18,7 @@ pub fn call_roll(
     animals,
     is_balanced: reports.count(each => each.verdict is :identified(_)) == heads.size
       and animals.count(each => each.standing == :present) == animals.size,
-    suggestions: suggestions(tags, heads, reports, animals),
+    suggestions: suggestions(tags, heads, reports, animals, least_agreement),
   }
 }
 
@@ -70,6 +71,7 @@ fn suggestions(
   heads: [Head],
   reports: [Report],
   animals: [Animal],
+  least_agreement: Int,
 ) -> List<Pair> {
   present = animals.filter(each => each.standing == :present).map(each => each.number)
   var pairs = List<Pair>()
@@ -83,8 +85,9 @@ fn suggestions(
     }
   }
 
+  least = if least_agreement < 1 { 1 } else { least_agreement }
   var suggested = List<Pair>()
-  while pairs.find_where(pair => qualifies(pair, pairs)) is some(at) {
+  while pairs.find_where(pair => qualifies(pair, pairs, heads, least)) is some(at) {
     chosen = pairs.remove(at)
     pairs.retain(pair => pair.head != chosen.head and pair.animal != chosen.animal)
     suggested.push(chosen)
@@ -93,9 +96,15 @@ fn suggestions(
   suggested.sorted_by(pair => pair.head)
 }
 
-fn qualifies(pair: Pair, pairs: [Pair]) -> Bool {
+fn qualifies(pair: Pair, pairs: [Pair], heads: [Head], least: Int) -> Bool {
   rivals = pairs.filter(
     other => other != pair and (other.head == pair.head or other.animal == pair.animal)
   )
-  pair.agreement >= 9 and rivals.all(rival => pair.agreement > rival.agreement)
+  pair.agreement >= least
+    and rivals.all(rival => pair.agreement > rival.agreement)
+    and not is_worn_blank(heads[pair.head])
+}
+
+fn is_worn_blank(head: Head) -> Bool {
+  head.passes.all(reading => Set.of(reading.filter_map(symbol => symbol)).size <= 1)
 }

@@ -9,10 +9,19 @@ data Truck {
   consignment: List<Int>,
   heads: List<Head>,
   threshold: Int?,
+  least_agreement: Int,
+}
+
+// Twenty trucks at the usual least agreement, and one at each of twenty around it.
+fn random_trucks(edit rng: Rng) -> List<Truck> {
+  var trucks = List<Truck>()
+  for _ in 0..20 { trucks.push(random_truck(9, edit rng)) }
+  for least_agreement in -2..18 { trucks.push(random_truck(least_agreement, edit rng)) }
+  trucks
 }
 
 // A few animals from a small register, so that heads often tie or name the same one.
-fn random_truck(edit rng: Rng) -> Truck {
+fn random_truck(least_agreement: Int, edit rng: Rng) -> Truck {
   format = Format(12 + rng.below(53), rng.below(9))
   tags =
     List.filled_by(format.max_number + 1, n => plain.tag(n, format.symbol_count, format.max_number))
@@ -21,20 +30,25 @@ fn random_truck(edit rng: Rng) -> Truck {
   for _ in 0..rng.below(10) { consignment.push(rng.below(tags.size + 2) - 1) }
   for _ in 0..rng.below(7) {
     var passes = List<List<u8?>>()
-    for _ in 0..rng.below(4) { passes.push(random_pass(tags, edit rng)) }
+    for _ in 0..rng.below(4) { passes.push(random_pass(tags, least_agreement, edit rng)) }
     heads.push(Head { passes })
   }
 
-  Truck { format, tags, consignment, heads, threshold }
+  Truck { format, tags, consignment, heads, threshold, least_agreement }
 }
 
-// Runs of one or two tags, which are often near the 9 that a suggestion needs, and then a blank.
-fn random_pass(tags: [List<u8>], edit rng: Rng) -> List<u8?> {
+// Runs of one or two tags, which are often near what a suggestion needs, and then a blank.
+fn random_pass(tags: [List<u8>], least_agreement: Int, edit rng: Rng) -> List<u8?> {
   size = tags[0].size
   var reading = List<u8?>()
   for _ in 0..=rng.below(2) {
     tag = tags[rng.below(tags.size)]
-    run = if rng.chance(0.8) { 7 + rng.below(6) } else { rng.below(size + 1) }
+    run = if rng.chance(0.8) {
+      max(least_agreement - 2, 0) + rng.below(6)
+    } else {
+      rng.below(size + 1)
+    }
+
     for symbol in tag[reading.size..].first_items(run) { reading.push(symbol) }
   }
 
@@ -42,26 +56,31 @@ fn random_pass(tags: [List<u8>], edit rng: Rng) -> List<u8?> {
   reading
 }
 
-fn Truck.roll(self) -> Roll { @format.call_roll(@consignment, @heads, @threshold) }
+fn Truck.roll(self) -> Roll {
+  @format.call_roll(@consignment, @heads, @threshold, @least_agreement)
+}
 
 test "a roll is what the plain version gives" (seed: u32) {
   var rng = random.new(seed)
-  for _ in 0..20 {
-    truck = random_truck(edit rng)
+  for truck in random_trucks(edit rng) {
     expect truck.roll()
-      == plain_roll.call_roll(truck.tags, truck.consignment, truck.heads, reading => {
-        truck.threshold else (truck.format.lowest_threshold(reading) catch _ {
-          panic("a pass has the wrong size")
-        })
-      })
+      == plain_roll.call_roll(
+        truck.tags,
+        truck.consignment,
+        truck.heads,
+        truck.least_agreement,
+        reading => {
+          truck.threshold else (truck.format.lowest_threshold(reading) catch _ {
+            panic("a pass has the wrong size")
+          })
+        },
+      )
   }
 }
 
 test "reordering heads, passes or the consignment only renumbers the heads" (seed: u32) {
   var rng = random.new(seed)
-  for _ in 0..20 {
-    truck = random_truck(edit rng)
-
+  for truck in random_trucks(edit rng) {
     // The head that's now at n used to be at was[n].
     var was = List<Size>.filled_by(truck.heads.size, at => at)
     rng.shuffle(edit was)
@@ -82,5 +101,15 @@ test "reordering heads, passes or the consignment only renumbers the heads" (see
         .sorted_by(pair => pair.head)
       == before.suggestions
     expect after.is_balanced == before.is_balanced
+  }
+}
+
+test "a higher least agreement only drops the suggestions that fall short of it" (seed: u32) {
+  var rng = random.new(seed)
+  for truck in random_trucks(edit rng) {
+    higher = truck.least_agreement + 1 + rng.below(6)
+    roll = truck.roll()
+    expect Truck { ..truck, least_agreement: higher }.roll()
+      == Roll { ..roll, suggestions: roll.suggestions.filter(pair => pair.agreement >= higher) }
   }
 }
