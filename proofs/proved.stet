@@ -160,7 +160,9 @@ spec fn Side.is_open(self, pair: Pair) -> Bool { @format.is_open_pair(pair, @hea
 
 spec fn Side.mirrors(self, other: Side) -> Bool {
   are_inverse(@to, other.to)
-    and @heads.size == @to.size
+    and @heads.size == other.heads.size == @to.size
+    and @least_agreement == other.least_agreement
+    and (every n, head in @heads { head.is_worn_blank() == other.heads[@to[n]].is_worn_blank() })
     and (every pair: Pair {
       if @is_open(pair) { other.is_open(moved(pair, @to)) }
     })
