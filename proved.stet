@@ -2,7 +2,7 @@
 
 part proofs/proved
 
-import ./eartag { Animal, Candidate, Format, Head, Pair, Report }
+import ./eartag { Animal, Candidate, Format, Head, Pair, RefusedPass, Report }
 
 spec fn fits(format: Format, number: Int, reading: [u8?], threshold: Int) -> Bool {
   0 <= number <= format.max_number and format.true_agreement(number, reading) >= threshold
@@ -266,5 +266,59 @@ pub proof fn order_only_renumbers_heads(
         to: back,
       },
     )
+  }
+}
+
+// The least agreement changes nothing in a roll but its suggestions.
+pub proof fn least_agreement_only_changes_suggestions(
+  format: Format,
+  truck: [Int],
+  heads: [Head],
+  threshold: Int?,
+  least: Int,
+  other_least: Int,
+) {
+  claim if format.call_roll(truck, heads, threshold, least) returns roll {
+    format.call_roll(truck, heads, threshold, other_least) returns other
+      and roll.reports == other.reports
+      and roll.animals == other.animals
+      and roll.is_balanced == other.is_balanced
+  }
+
+  if format.call_roll(truck, heads, threshold, least) returns roll
+      and format.call_roll(truck, heads, threshold, other_least) returns other {
+    prove roll.reports.size == heads.size
+    prove other.reports.size == heads.size
+    prove every n in 0..heads.size { roll.reports[n] == other.reports[n] } by {
+      same_report(
+        format,
+        threshold,
+        truck,
+        truck,
+        heads[n],
+        heads[n],
+        roll.reports[n],
+        other.reports[n],
+      )
+    }
+
+    same_numbers(truck, truck, roll.animals, other.animals)
+    prove every at in 0..roll.animals.size { roll.animals[at] == other.animals[at] } by {
+      same_members_sorted(roll.animals[at].heads, other.animals[at].heads, (x, y) => x < y)
+    }
+  }
+}
+
+pub proof fn least_agreement_changes_no_refusal(
+  format: Format,
+  truck: [Int],
+  heads: [Head],
+  threshold: Int?,
+  least: Int,
+  other_least: Int,
+) {
+  claim if format.call_roll(truck, heads, threshold, least) fails RefusedPass(refusal) {
+    format.call_roll(truck, heads, threshold, other_least) fails RefusedPass(other)
+      and refusal == other
   }
 }
