@@ -322,3 +322,28 @@ pub proof fn least_agreement_changes_no_refusal(
       and refusal == other
   }
 }
+
+// Lowering the least agreement loses and changes no suggestion, and only adds weaker ones.
+pub proof fn lowering_only_adds_suggestions(
+  format: Format,
+  truck: [Int],
+  heads: [Head],
+  threshold: Int?,
+  higher: Int,
+  lower: Int,
+) {
+  require lower <= higher
+  claim if format.call_roll(truck, heads, threshold, higher) returns strict {
+    format.call_roll(truck, heads, threshold, lower) returns lenient and every pair: Pair {
+      strict.suggestions.has(pair) == (lenient.suggestions.has(pair) and pair.agreement >= higher)
+    }
+  }
+
+  least_agreement_only_changes_suggestions(format, truck, heads, threshold, higher, lower)
+  if format.call_roll(truck, heads, threshold, higher) returns strict
+      and format.call_roll(truck, heads, threshold, lower) returns lenient {
+    same_strong_suggestions(
+      higher, format, heads, strict.animals, higher, lower, strict.suggestions, lenient.suggestions,
+    )
+  }
+}

@@ -226,3 +226,40 @@ proof fn closing_moves(pair: Pair, a: Side, b: Side) {
   require a.agrees_from(pair.agreement + 1, b)
   claim if pair.is_closed_by(a.suggestions) { moved(pair, a.to).is_closed_by(b.suggestions) }
 }
+
+// No pair depends on a weaker one, so two least agreements give the same pairs at any level that
+// meets both.
+proof fn same_strong_suggestions(
+  level: Int,
+  format: Format,
+  heads: [Head],
+  animals: [Animal],
+  higher: Int,
+  lower: Int,
+  few: [Pair],
+  many: [Pair],
+) {
+  spec top = max(few.sum(pair => pair.agreement), many.sum(pair => pair.agreement))
+
+  require lower <= higher <= level
+  require every pair: Pair {
+    few.has(pair) == format.qualifies(pair, heads, animals, higher, few)
+  }
+
+  require every pair: Pair {
+    many.has(pair) == format.qualifies(pair, heads, animals, lower, many)
+  }
+
+  decreases max(top + 1 - level, 0)
+
+  claim every pair: Pair {
+    if pair.agreement >= level { few.has(pair) == many.has(pair) }
+  }
+
+  if level <= top {
+    same_strong_suggestions(level + 1, format, heads, animals, higher, lower, few, many)
+    prove every pair: Pair {
+      if pair.agreement >= level { pair.is_closed_by(few) == pair.is_closed_by(many) }
+    }
+  }
+}
