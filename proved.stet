@@ -347,3 +347,50 @@ pub proof fn lowering_only_adds_suggestions(
     )
   }
 }
+
+// A roll call that states no least agreement suggests the pairs that qualify at 9.
+pub proof fn least_agreement_is_9_by_default(
+  format: Format,
+  truck: [Int],
+  heads: [Head],
+  threshold: Int?,
+) {
+  claim if format.call_roll(truck, heads, threshold) returns roll {
+    every pair: Pair {
+      roll.suggestions.has(pair) == format.qualifies(pair, heads, roll.animals, 9, roll.suggestions)
+    }
+  }
+}
+
+// A blank pass never agrees with an animal in 9 places. So from 9 up, it has no part in
+// suggestions.
+pub proof fn blank_pass_falls_short_of_9(format: Format, animal: Int, reading: [u8?]) {
+  require animal >= 0, reading.size == format.symbol_count, eartag.is_blank(reading)
+  claim format.true_agreement(animal, reading) < 9
+
+  eartag.blank_fits_nobody(format, animal, reading, none)
+}
+
+// However low the least agreement is, the clerk is never sent to a head that shows nothing of the
+// animal. And one that's above the tag's size gives no suggestions.
+pub proof fn suggestion_rests_on_a_symbol(
+  format: Format,
+  truck: [Int],
+  heads: [Head],
+  threshold: Int?,
+  least_agreement: Int,
+) {
+  claim if format.call_roll(truck, heads, threshold, least_agreement) returns roll {
+    every pair in roll.suggestions {
+      least_agreement <= format.symbol_count and any reading in heads[pair.head].passes {
+        format.true_agreement(pair.animal, reading) > 0
+      }
+    }
+  }
+
+  if format.call_roll(truck, heads, threshold, least_agreement) returns roll {
+    prove every pair in roll.suggestions {
+      format.qualifies(pair, heads, roll.animals, least_agreement, roll.suggestions)
+    }
+  }
+}
