@@ -18,7 +18,8 @@
 6. A tag that's worn blank, so that every symbol reads the same, is neither identified nor suggested
    as any animal.
 7. A number's tag never changes, since it stays in an ear for years. README.md has the formula.
-8. No format, reading, threshold, consignment or list of heads can stop the caller's program.
+8. No format, reading, threshold, least agreement, consignment or list of heads can stop the caller's
+   program.
 9. A truck balances only when its heads and its animals match one to one, each head by having exactly
    one candidate on the consignment.
 10. Reordering heads, passes or the consignment changes nothing in a roll but the heads' numbers.

@@ -44,7 +44,7 @@ That prints `This is 826012345600123`. demo/main.stet shows the other verdicts t
 | `format.threshold()` | Returns the threshold that's used if you leave it out. |
 | `format.lowest_threshold(reading)` | Returns the lowest one that you can state for this reading. |
 | `shortlist.check(consignment)` | Returns a `verdict`, and the candidates `on_consignment` and `outside_consignment`. |
-| `format.call_roll(consignment, heads, threshold)` | Returns `reports`, `animals`, `is_balanced` and `suggestions` for a whole truck. |
+| `format.call_roll(consignment, heads, threshold, least_agreement)` | Returns `reports`, `animals`, `is_balanced` and `suggestions` for a whole truck. You can leave out `threshold`, `least_agreement` or both. |
 
 A call that's refused fails with an `eartag.Problem`, which says what would be accepted. A roll call
 wraps that in an `eartag.RefusedPass`.
@@ -110,8 +110,9 @@ The truck doesn't balance
 Suggestions come from the open animals, which are the disputed and unseen ones in the format's range,
 and the open heads, which are all but those identified as a present animal. A pair's agreement is that
 of the animal's tag with the head's best pass for it, whatever the threshold. A pair is suggested if
-that's at least 9, and higher than for every other open pair with its head or its animal. Those two are
-then no longer open, and this repeats until no pair qualifies. So a tie is never broken by order.
+that meets the least agreement, which is 9 unless you state another, and is higher than for every other
+open pair with its head or its animal. Those two are then no longer open, and this repeats until no pair
+qualifies. So a tie is never broken by order. A head that's worn blank is never suggested.
 
 If any pass has the wrong size, or the stated threshold is too low for it, the whole call is refused.
 The `RefusedPass` has the first such `head` and `pass`, and the `problem`.
@@ -122,8 +123,50 @@ if another head is identified as that neighbor too. If two heads are each read a
 even balances.
 
 A truck of 1,000 animals and 1,000 heads, with three passes of 64 symbols each, takes about 20 ms if
-it balances, and 200 ms if no head is identified (bench/roll.stet). The time grows with the count of
-heads times the count of animals.
+it balances, and 200 ms if no head is identified, even at a least agreement of 1 (bench/roll.stet). The
+time grows with the count of heads times the count of animals. At a low least agreement, so does the
+memory.
+
+## Setting the least agreement
+
+An agreement of 9 can be too much to ask of a short or torn tag. State a lower `least_agreement` for
+more suggestions, or a higher one for fewer and surer ones.
+
+```stet
+import sale/eartag { Format, Head }
+
+fn main() {
+  format = Format(16, max_number: 99_999)
+
+  // This tag is torn off after 4 symbols.
+  var reading = format.encode(4101).map(symbol => some(symbol))
+  for at in 4..16 { reading[at] = none }
+
+  heads = [Head { passes: [reading] }]
+  roll = format.call_roll([4100, 4101], heads, threshold: 8, least_agreement: 4)
+  for pair in roll.suggestions {
+    Console.print("Check whether head {pair.head} is {pair.animal} ({pair.agreement} symbols agree)")
+  }
+}
+```
+
+That prints:
+
+```text
+Check whether head 0 is 4101 (4 symbols agree)
+```
+
+You can state it with or without a threshold, and above or below that. Any whole number is accepted. One
+below 1 counts as 1, and one above the tag's count of symbols gives no suggestions. It changes nothing in
+a roll but its suggestions, and lowering it only adds to them.
+
+**The lower it is, the likelier a suggestion is to be a chance fit.** Misread symbols can match by
+chance, and two animals' tags can share up to k − 1 symbols (see "The tag"), which is 6 for 15-digit
+numbers. Numbers that are close together usually share their first symbol.
+
+A head is worn blank if no pass of it reads two different symbols. It isn't suggested at any least
+agreement, though it can agree with an animal in up to k places. Its pairs still count as open, so one
+of them can keep another head from being suggested, if that head agrees with the animal no better.
 
 ## Thresholds
 
@@ -183,8 +226,8 @@ on stuck bits below applies.
 
 ## What's proved
 
-These hold for every format, reading, threshold, consignment and list of heads. They're proved of
-the real code, down to its field arithmetic, and `stet prove --list-claims` lists them.
+These hold for every format, reading, threshold, least agreement, consignment and list of heads.
+They're proved of the real code, down to its field arithmetic, and `stet prove --list-claims` lists them.
 
 **Shortlists**
 - Every number in the format's range that meets the threshold is on the shortlist.
@@ -221,11 +264,16 @@ the real code, down to its field arithmetic, and `stet prove --list-claims` list
 - The truck balances exactly when every head is identified and every animal is present. That's exactly
   when each head fits just one animal on the consignment, and each animal fits just one head.
   Suggestions have no part in any of that.
-- A pair is suggested exactly when it was open, its agreement is at least 9, and better suggestions
-  have left it open and closed every rival that agrees as well or better. Its agreement is the true
-  count in the head's best pass. Suggestions are in order of their heads, and no head or animal is in
-  two.
-- A head whose passes are all worn blank has no candidates, and is in no suggestion.
+- A pair is suggested exactly when it was open, it meets the least agreement, its head isn't worn blank,
+  and better suggestions have left it open and closed every rival that agrees as well or better. Its
+  agreement is the true count in the head's best pass. Suggestions are in order of their heads, and no
+  head or animal is in two.
+- The least agreement is 9 if it's left out. A pair that agrees nowhere is never suggested, and a least
+  agreement above the tag's count of symbols gives no suggestions.
+- The least agreement changes nothing in a roll but its suggestions, and changes no refusal.
+- Lowering it only adds suggestions. None that a higher one gives is lost or changed.
+- A head whose passes are all worn blank has no candidates, and is in no suggestion. A blank pass never
+  agrees with an animal in 9 places.
 - Reordering heads, passes or the consignment changes nothing in a roll but the heads' numbers.
 - A call is refused exactly when a pass has the wrong size, or the stated threshold is too low for it.
   The refusal names the first such head and pass, and the size or lowest threshold that it needs.
@@ -258,5 +306,6 @@ proved never to fail.
   tests that way, on whichever processor it finds.
 - That a reading takes milliseconds. test/importer.sh allows 3 ms for one in the slowest format. The
   times in the table are only measured.
-- That a roll call of 1,000 animals and 1,000 heads takes under a second, in test/large_truck.sh.
-- That this page's roll call prints what's shown, in test/readme.sh.
+- That a roll call of 1,000 animals and 1,000 heads takes under a second. test/large_truck.sh tries
+  four trucks, at least agreements of 9, 1 and the two extremes.
+- That this page's roll calls print what's shown, in test/readme.sh.

@@ -1,5 +1,5 @@
 #!/bin/sh
-# Runs README.md's roll call in a new program that imports the package. It has to print what's shown.
+# Runs README.md's roll calls in a new program that imports the package. Each has to print what's shown.
 set -eu
 
 package=$PWD
@@ -9,15 +9,17 @@ cd "$folder"
 
 # Prints the section's block of code that's marked with this language.
 block() {
-  sed -n '/^## Calling the roll/,/^## /p' "$package/README.md" | sed -n "/^\`\`\`$1\$/,/^\`\`\`\$/p" | sed '1d;$d'
+  sed -n "/^## $section/,/^## /p" "$package/README.md" | sed -n "/^\`\`\`$1\$/,/^\`\`\`\$/p" | sed '1d;$d'
 }
 
 stet new . tool empty > /dev/null
 stet add "$package" sale/eartag > /dev/null
 rm -f src/*.tests
-block stet > src/main.stet
-block text > expected.txt
-[ -s expected.txt ]
-stet build --dev -o roll
-./roll > actual.txt
-diff expected.txt actual.txt
+for section in 'Calling the roll' 'Setting the least agreement'; do
+  block stet > src/main.stet
+  block text > expected.txt
+  [ -s expected.txt ]
+  stet build --dev -o roll
+  ./roll > actual.txt
+  diff expected.txt actual.txt
+done
