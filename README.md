@@ -41,7 +41,7 @@ That prints `This is 826012345600123`. demo/main.stet shows the other verdicts t
 | `Format(symbol_count, max_number)` | Describes tags of up to 256 symbols. `max_number` is optional, and allows 15 digits by default. |
 | `format.encode(number)` | Returns a tag's symbols, which are bytes. |
 | `format.shortlist(reading, threshold)` | Returns the `candidates`, best first, and the `threshold` that they meet. Each has a `number` and an `agreement`. |
-| `format.threshold()` | Returns the threshold that's used if you leave it out. |
+| `format.threshold()` | Returns the threshold that `shortlist` uses if you leave it out. |
 | `format.lowest_threshold(reading)` | Returns the lowest one that you can state for this reading. |
 | `shortlist.check(consignment)` | Returns a `verdict`, and the candidates `on_consignment` and `outside_consignment`. |
 | `format.call_roll(consignment, heads, threshold, least_agreement)` | Returns `reports`, `animals`, `is_balanced` and `suggestions` for a whole truck. You can leave out `threshold`, `least_agreement` or both. |
@@ -222,7 +222,8 @@ The first two readings are the other tag in all 64 symbols, so no decoder could 
 to find the tag's start and direction, and test itself for stuck bits. The risk is greatest with a
 small `max_number`, where the other number is likelier to be a real animal's, and with a short tag.
 Give 15-digit numbers at least 18 symbols, so that the default threshold is 13 or more and the limit
-on stuck bits below applies.
+on stuck bits below applies. In a roll call, also state `format.threshold()` as the threshold, or a
+torn pass can be read at a lower one.
 
 ## What's proved
 
@@ -264,19 +265,24 @@ They're proved of the real code, down to its field arithmetic, and `stet prove -
 - The truck balances exactly when every head is identified and every animal is present. That's exactly
   when each head fits just one animal on the consignment, and each animal fits just one head.
   Suggestions have no part in any of that.
-- A pair is suggested exactly when it was open, it meets the least agreement, its head isn't worn blank,
-  and better suggestions have left it open and closed every rival that agrees as well or better. Its
-  agreement is the true count in the head's best pass. Suggestions are in order of their heads, and no
-  head or animal is in two.
+- Reordering heads, passes or the consignment changes nothing in a roll but the heads' numbers.
+- A call is refused exactly when a pass has the wrong size, or the stated threshold is too low for it.
+  The refusal names the first such head and pass, and the size or lowest threshold that it needs.
+- A head that's worn blank has no candidates.
+
+**Suggestions**
+- An open head is suggested as an open animal exactly when all of these hold:
+  - They meet the least agreement, and the head isn't worn blank.
+  - Neither is in a suggestion with a higher agreement.
+  - Each rival is ruled out. A rival is another open pair with the same head or animal, which agrees
+    as well or better. It's ruled out if its head or animal is in a suggestion that beats it.
+- A suggestion's agreement is the true count in the head's best pass for that animal.
+- Suggestions are in order of their heads, and no head or animal is in two.
 - The least agreement is 9 if it's left out. A pair that agrees nowhere is never suggested, and a least
   agreement above the tag's count of symbols gives no suggestions.
 - The least agreement changes nothing in a roll but its suggestions, and changes no refusal.
 - Lowering it only adds suggestions. None that a higher one gives is lost or changed.
-- A head whose passes are all worn blank has no candidates, and is in no suggestion. A blank pass never
-  agrees with an animal in 9 places.
-- Reordering heads, passes or the consignment changes nothing in a roll but the heads' numbers.
-- A call is refused exactly when a pass has the wrong size, or the stated threshold is too low for it.
-  The refusal names the first such head and pass, and the size or lowest threshold that it needs.
+- A blank pass never agrees with an animal in 9 places, so from 9 up no suggestion rests on one.
 
 **Tags and formats**
 - `encode` follows the formula above, and refuses just the numbers outside the format's range.
@@ -293,8 +299,14 @@ proved never to fail.
   reader to check. Tests pin a known tag, and the thresholds in the table.
 - They say which pairs end up suggested, without going through the repeated steps of "Calling the
   roll". That those steps give the same pairs is only tested, against a slow version that takes them.
-- They say that an identified animal's tag fits the reading, and not that it's the animal at the
-  reader. A neighbor's tag can be picked up, a tag can fit by chance, and a reader can be faulty.
+- They say that an identified or suggested animal's tag fits the reading, and not that it's the animal
+  at the reader. A neighbor's tag can be picked up, a tag can fit by chance, and a reader can be faulty.
+  So a truck can balance with the wrong animal aboard, even one whose own tag was read in full.
+- The limit on stuck bits needs a threshold of 2k − 1. A roll call with no stated threshold goes below
+  that on a torn pass, to as little as 8 for 15-digit numbers, and can then identify a nearer number.
+  The limit doesn't cover suggestions.
+- A head is only worn blank if no pass of it reads two different symbols. With one stray symbol in any
+  pass, it's treated like any other head, and a low least agreement can suggest it by chance.
 - They don't limit time or memory, and don't cover running out of memory.
 
 ## What's only tested
