@@ -1,13 +1,7 @@
 // Roll calls that state the least agreement for a suggestion.
 
 import eartag { Animal, Candidate, Format, RefusedPass, Roll }
-import ./trucks { a, b, c, head, mixed, pass, stray }
-
-fn torn(animal: Int, count: Int) -> List<u8?> { pass(animal, count, rest: none) }
-
-fn suggested(roll: Roll) -> List<(Int, Int, Int)> {
-  roll.suggestions.map(pair => (Int(pair.head), pair.animal, Int(pair.agreement)))
-}
+import ./trucks { a, b, c, head, mixed, pass, stray, suggested, torn }
 
 test "the least agreement takes the place of 9, and changes only the suggestions" {
   heads = [head([pass(a, 9)]), head([pass(b, 8)]), head([pass(c, 64)])]

@@ -1,21 +1,7 @@
 // Whole trucks, as the owner described them.
 
-import eartag { Animal, Candidate, Format, Head, Pair, RefusedPass, Report }
-import ./trucks { a, b, c, head, mixed, pass, stray }
-
-const nobody = Report { verdict: :no_candidates, on_consignment: [], outside_consignment: [] }
-
-fn identified(number: Int, agreement: Size) -> Report {
-  Report {
-    verdict: :identified(number),
-    on_consignment: [Candidate { number, agreement }],
-    outside_consignment: [],
-  }
-}
-
-fn present(number: Int, at: Size) -> Animal { Animal { number, standing: :present, heads: [at] } }
-fn disputed(number: Int, heads: [Size]) -> Animal { Animal { number, standing: :disputed, heads } }
-fn unseen(number: Int) -> Animal { Animal { number, standing: :unseen, heads: [] } }
+import eartag { Candidate, Format, Head, Pair, RefusedPass, Report }
+import ./trucks { a, b, c, disputed, head, identified, mixed, nobody, pass, present, stray, unseen }
 
 fn three_worn_heads() -> List<Head> {
   [

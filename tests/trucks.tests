@@ -1,6 +1,6 @@
-// The animals and passes that the roll call's tests share. Tags have 64 symbols.
+// The animals, passes and answers that the roll call's tests share. Tags have 64 symbols.
 
-import eartag { Format, Head }
+import eartag { Animal, Candidate, Format, Head, Report, Roll }
 
 pub const a = 826_012_345_600_101
 pub const b = 826_012_345_600_102
@@ -23,3 +23,29 @@ pub fn mixed(shares: [(Int, Int)], rest: u8? = 0) -> List<u8?> {
 pub fn pass(animal: Int, count: Int, rest: u8? = 0) -> List<u8?> { mixed([(animal, count)], rest) }
 
 pub fn head(passes: [List<u8?>]) -> Head { Head { passes } }
+
+pub fn torn(animal: Int, count: Int) -> List<u8?> { pass(animal, count, rest: none) }
+
+pub fn suggested(roll: Roll) -> List<(Int, Int, Int)> {
+  roll.suggestions.map(pair => (Int(pair.head), pair.animal, Int(pair.agreement)))
+}
+
+pub const nobody = Report { verdict: :no_candidates, on_consignment: [], outside_consignment: [] }
+
+pub fn identified(number: Int, agreement: Size) -> Report {
+  Report {
+    verdict: :identified(number),
+    on_consignment: [Candidate { number, agreement }],
+    outside_consignment: [],
+  }
+}
+
+pub fn present(number: Int, at: Size) -> Animal {
+  Animal { number, standing: :present, heads: [at] }
+}
+
+pub fn disputed(number: Int, heads: [Size]) -> Animal {
+  Animal { number, standing: :disputed, heads }
+}
+
+pub fn unseen(number: Int) -> Animal { Animal { number, standing: :unseen, heads: [] } }
