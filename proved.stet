@@ -146,6 +146,40 @@ pub proof fn balance_is_one_to_one(
   }
 }
 
+// Whenever a number that isn't on the truck fits one of the head's passes, an animal that is on it
+// fits one better.
+spec fn beats_strays(format: Format, truck: [Int], head: Head, threshold: Int?) -> Bool {
+  every reading in head.passes {
+    every stray: Int {
+      if not truck.has(stray) and format.fits_pass(stray, reading, threshold) {
+        any animal in truck {
+          fits_above(format, animal, head, threshold, format.true_agreement(stray, reading))
+        }
+      }
+    }
+  }
+}
+
+spec fn fits_above(format: Format, number: Int, head: Head, threshold: Int?, level: Int) -> Bool {
+  any reading in head.passes {
+    format.fits_pass(number, reading, threshold) and format.true_agreement(number, reading) > level
+  }
+}
+
+// A truck never balances while a head fits a stray as well as its animal, or better.
+pub proof fn no_stray_balances_a_truck(
+  format: Format,
+  truck: [Int],
+  heads: [Head],
+  threshold: Int?,
+  least_agreement: Int,
+) {
+  claim if format.call_roll(truck, heads, threshold, least_agreement) returns roll
+      and roll.is_balanced {
+    every head in heads { beats_strays(format, truck, head, threshold) }
+  }
+}
+
 // A head whose passes are all worn blank has no candidates, and is in no suggestion.
 pub proof fn blank_head_is_nobody(
   format: Format,
