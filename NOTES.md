@@ -21,7 +21,8 @@
 8. No format, reading, threshold, least agreement, consignment or list of heads can stop the caller's
    program.
 9. A truck balances only when its heads and its animals match one to one, each head by having exactly
-   one candidate on the consignment.
+   one candidate on the consignment. It never balances while any head has a candidate outside the
+   consignment that agrees as well as its animal, or better.
 10. Reordering heads, passes or the consignment changes nothing in a roll but the heads' numbers.
 11. A suggestion is never an identification: it changes no verdict, no animal's standing and no
     balance. No head or animal is in two suggestions.

@@ -44,7 +44,7 @@ That prints `This is 826012345600123`. demo/main.stet shows the other verdicts t
 | `format.threshold()` | Returns the threshold that `shortlist` uses if you leave it out. |
 | `format.lowest_threshold(reading)` | Returns the lowest one that you can state for this reading. |
 | `shortlist.check(consignment)` | Returns a `verdict`, and the candidates `on_consignment` and `outside_consignment`. |
-| `format.call_roll(consignment, heads, threshold, least_agreement)` | Returns `reports`, `animals`, `is_balanced` and `suggestions` for a whole truck. You can leave out `threshold`, `least_agreement` or both. |
+| `format.call_roll(consignment, heads, threshold, least_agreement)` | Returns `reports`, `animals`, `doubtful_heads`, `is_balanced` and `suggestions` for a whole truck. You can leave out `threshold`, `least_agreement` or both. |
 
 A call that's refused fails with an `eartag.Problem`, which says what would be accepted. A roll call
 wraps that in an `eartag.RefusedPass`.
@@ -103,7 +103,11 @@ The truck doesn't balance
 - **`animals`** lists each number on the consignment once, lowest first, with the `heads` that are
   identified as it. Its `standing` is `present` if there's exactly one, `disputed` if there are more,
   and `unseen` if there's none, as for a number outside the format's range.
-- **`is_balanced`** is true exactly when every head is identified and every animal is present.
+- **`doubtful_heads`** lists the heads that may be strays, in order. A head is doubtful if it's
+  identified, and one of its candidates outside the consignment has an agreement as high as its animal's,
+  or higher. Doubt changes no verdict, standing or suggestion.
+- **`is_balanced`** is true exactly when every head is identified, none is doubtful, and every animal is
+  present.
 - **`suggestions`** tell the clerk which ear to check by eye, and are in order of their heads. They
   identify nobody, and change nothing else in the roll.
 
@@ -119,8 +123,8 @@ The `RefusedPass` has the first such `head` and `pass`, and the `problem`.
 
 **A crowded reader can still make the wrong head count as an animal.** If it picks up a neighbor's tag
 and too little of the head's own, the head is identified as the neighbor. The roll shows a dispute only
-if another head is identified as that neighbor too. If two heads are each read as the other, the truck
-even balances.
+if another head is identified as that neighbor too, and doubt only if a candidate outside the consignment
+agrees at least as well. If two heads are each read as the other, the truck even balances.
 
 A truck of 1,000 animals and 1,000 heads, with three passes of 64 symbols each, takes about 20 ms if
 it balances, and 200 ms if no head is identified, even at a least agreement of 1 (bench/roll.stet). The
@@ -262,9 +266,12 @@ They're proved of the real code, down to its field arithmetic, and `stet prove -
   the threshold in any of its passes. Otherwise the verdict says why, as for one reading.
 - Each number on the consignment is listed once, lowest first, with just the heads identified as it,
   in order. Its standing follows from how many those are.
-- The truck balances exactly when every head is identified and every animal is present. That's exactly
-  when each head fits just one animal on the consignment, and each animal fits just one head.
-  Suggestions have no part in any of that.
+- A head is listed as doubtful exactly when it's identified, and a candidate outside the consignment
+  agrees as well as its animal, or better. The list is in order, and a truck with such a head never
+  balances.
+- The truck balances exactly when every head is identified, none is doubtful, and every animal is present.
+  That's exactly when each head fits just one animal on the consignment, and fits it better than any other
+  candidate, and each animal fits just one head. Suggestions have no part in any of that.
 - Reordering heads, passes or the consignment changes nothing in a roll but the heads' numbers.
 - A call is refused exactly when a pass has the wrong size, or the stated threshold is too low for it.
   The refusal names the first such head and pass, and the size or lowest threshold that it needs.
@@ -301,7 +308,8 @@ proved never to fail.
   roll". That those steps give the same pairs is only tested, against a slow version that takes them.
 - They say that an identified or suggested animal's tag fits the reading, and not that it's the animal
   at the reader. A neighbor's tag can be picked up, a tag can fit by chance, and a reader can be faulty.
-  So a truck can balance with the wrong animal aboard, even one whose own tag was read in full.
+  So a truck can balance with a stray aboard, if its own number isn't a candidate, or is a weaker one than
+  the listed animal.
 - The limit on stuck bits needs a threshold of 2k − 1. A roll call with no stated threshold goes below
   that on a torn pass, to as little as 8 for 15-digit numbers, and can then identify a nearer number.
   The limit doesn't cover suggestions.

@@ -191,6 +191,23 @@ pub spec fn Animal.follows_from(self, reports: [Report]) -> Bool {
     }
 }
 
+// The report has just one candidate on the consignment, so it identifies that animal. But one
+// outside agrees as well, or better.
+pub spec fn Report.is_doubtful(self) -> Bool {
+  @on_consignment.size == 1
+    and any stray in @outside_consignment { stray.agreement >= @on_consignment[0].agreement }
+}
+
+// These are just the heads whose reports are doubtful, in order.
+pub spec fn lists_doubtful_heads(heads: [Size], reports: [Report]) -> Bool {
+  (every head: Size {
+    heads.has(head) == (head < reports.size and reports[head].is_doubtful())
+  })
+    and every at, later in heads {
+      every earlier in heads[..at] { earlier < later }
+    }
+}
+
 // Each number on the consignment is listed once, lowest first, and no other is.
 pub spec fn lists_each_once(animals: [Animal], consignment: [Int]) -> Bool {
   (every animal in animals { consignment.has(animal.number) })

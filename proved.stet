@@ -111,41 +111,6 @@ spec fn fits_one_head(format: Format, animal: Int, heads: [Head], threshold: Int
   }
 }
 
-// A truck balances exactly when each head fits just one animal aboard, and each animal just one
-// head.
-pub proof fn balance_is_one_to_one(
-  format: Format,
-  truck: [Int],
-  heads: [Head],
-  threshold: Int?,
-  least_agreement: Int,
-) {
-  claim if format.call_roll(truck, heads, threshold, least_agreement) returns roll {
-    roll.is_balanced
-      == ((every head in heads { fits_one_animal(format, truck, head, threshold) })
-        and every animal in truck { fits_one_head(format, animal, heads, threshold) })
-  }
-
-  if format.call_roll(truck, heads, threshold, least_agreement) returns roll {
-    prove every head in 0..heads.size {
-      every animal: Int {
-        (roll.reports[head].verdict == :identified(animal))
-          == is_only_fit(format, truck, heads[head], threshold, animal)
-      }
-    } by {
-      head_is_its_only_fit_aboard(format, truck, heads, threshold, least_agreement, head, animal)
-    }
-
-    if every head in heads { fits_one_animal(format, truck, head, threshold) } {
-      prove every animal in roll.animals {
-        (animal.standing == :present) == fits_one_head(format, animal.number, heads, threshold)
-      } by {
-        present_fits_one_head(format, animal, roll.reports, heads, threshold)
-      }
-    }
-  }
-}
-
 // Whenever a number that isn't on the truck fits one of the head's passes, an animal that is on it
 // fits one better.
 spec fn beats_strays(format: Format, truck: [Int], head: Head, threshold: Int?) -> Bool {
@@ -166,6 +131,66 @@ spec fn fits_above(format: Format, number: Int, head: Head, threshold: Int?, lev
   }
 }
 
+// A head is doubtful exactly when it's identified, and fits a stray as well as its animal or
+// better.
+pub proof fn doubt_is_an_unbeaten_stray(
+  format: Format,
+  truck: [Int],
+  heads: [Head],
+  threshold: Int?,
+  least_agreement: Int,
+  head: Size,
+) {
+  require head < heads.size
+  claim if format.call_roll(truck, heads, threshold, least_agreement) returns roll {
+    roll.doubtful_heads.has(head)
+      == (roll.reports[head].verdict is :identified(_)
+        and not beats_strays(format, truck, heads[head], threshold))
+  }
+}
+
+// A truck balances exactly when each head fits just one animal aboard, and fits it better than any
+// stray, and each animal fits just one head.
+pub proof fn balance_is_one_to_one(
+  format: Format,
+  truck: [Int],
+  heads: [Head],
+  threshold: Int?,
+  least_agreement: Int,
+) {
+  claim if format.call_roll(truck, heads, threshold, least_agreement) returns roll {
+    roll.is_balanced
+      == ((every head in heads { fits_one_animal(format, truck, head, threshold) })
+        and (every head in heads { beats_strays(format, truck, head, threshold) })
+        and every animal in truck { fits_one_head(format, animal, heads, threshold) })
+  }
+
+  if format.call_roll(truck, heads, threshold, least_agreement) returns roll {
+    prove every head in 0..heads.size {
+      every animal: Int {
+        (roll.reports[head].verdict == :identified(animal))
+          == is_only_fit(format, truck, heads[head], threshold, animal)
+      }
+    } by {
+      head_is_its_only_fit_aboard(format, truck, heads, threshold, least_agreement, head, animal)
+    }
+
+    if every head in heads { fits_one_animal(format, truck, head, threshold) } {
+      prove every head in 0..heads.size {
+        roll.doubtful_heads.has(head) != beats_strays(format, truck, heads[head], threshold)
+      } by {
+        doubt_is_an_unbeaten_stray(format, truck, heads, threshold, least_agreement, head)
+      }
+
+      prove every animal in roll.animals {
+        (animal.standing == :present) == fits_one_head(format, animal.number, heads, threshold)
+      } by {
+        present_fits_one_head(format, animal, roll.reports, heads, threshold)
+      }
+    }
+  }
+}
+
 // A truck never balances while a head fits a stray as well as its animal, or better.
 pub proof fn no_stray_balances_a_truck(
   format: Format,
@@ -178,6 +203,8 @@ pub proof fn no_stray_balances_a_truck(
       and roll.is_balanced {
     every head in heads { beats_strays(format, truck, head, threshold) }
   }
+
+  balance_is_one_to_one(format, truck, heads, threshold, least_agreement)
 }
 
 // A head whose passes are all worn blank has no candidates, and is in no suggestion.
@@ -251,6 +278,9 @@ pub proof fn order_only_renumbers_heads(
       and (every head in 0..heads.size { roll.reports[head] == other.reports[to[head]] })
       and roll.animals.size == other.animals.size
       and (every at, animal in roll.animals { is_same_animal(animal, other.animals[at], to) })
+      and (every head in 0..heads.size {
+        roll.doubtful_heads.has(head) == other.doubtful_heads.has(to[head])
+      })
       and roll.is_balanced == other.is_balanced
       and are_all_moved(roll.suggestions, other.suggestions, to)
       and are_all_moved(other.suggestions, roll.suggestions, back)
@@ -316,6 +346,7 @@ pub proof fn least_agreement_only_changes_suggestions(
     format.call_roll(truck, heads, threshold, other_least) returns other
       and roll.reports == other.reports
       and roll.animals == other.animals
+      and roll.doubtful_heads == other.doubtful_heads
       and roll.is_balanced == other.is_balanced
   }
 
@@ -336,6 +367,7 @@ pub proof fn least_agreement_only_changes_suggestions(
       )
     }
 
+    same_members_sorted(roll.doubtful_heads, other.doubtful_heads, (x, y) => x < y)
     same_numbers(truck, truck, roll.animals, other.animals)
     prove every at in 0..roll.animals.size { roll.animals[at] == other.animals[at] } by {
       same_members_sorted(roll.animals[at].heads, other.animals[at].heads, (x, y) => x < y)

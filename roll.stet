@@ -14,9 +14,10 @@ pub type Standing =
 pub data Animal { number: Int, standing: Standing, heads: List<Size> }
 
 pub data Roll {
-  reports: List<Report>,    // There's one for each head, in unloading order.
-  animals: List<Animal>,    // Each is listed once, lowest number first.
-  is_balanced: Bool,        // Every head is identified, and every animal is present.
+  reports: List<Report>,  // There's one for each head, in unloading order.
+  animals: List<Animal>,  // Each is listed once, lowest number first.
+  doubtful_heads: List<Size>,  // These are in order. Each is identified, but may be a stray.
+  is_balanced: Bool,  // Every head is identified and not doubtful, and every animal present.
   suggestions: List<Pair>,  // These are in order of their heads, and identify nobody.
 }
 
@@ -55,9 +56,11 @@ pub fn Format.call_roll(
     every animal in result.animals { animal.follows_from(result.reports) }
   }
 
+  claim if succeeds { lists_doubtful_heads(result.doubtful_heads, result.reports) }
   claim if succeeds {
     result.is_balanced
       == ((every report in result.reports { report.verdict is :identified(_) })
+        and result.doubtful_heads.is_empty()
         and every animal in result.animals { animal.standing == :present })
   }
 
@@ -77,11 +80,13 @@ pub fn Format.call_roll(
   }
 
   animals = call_animals(consignment, reports)
+  doubtful_heads = find_doubtful_heads(reports)
   is_balanced = reports.all(report => report.verdict is :identified(_))
+    and doubtful_heads.is_empty()
     and animals.all(animal => animal.standing == :present)
 
   suggestions = @suggestions(heads, animals, max(least_agreement, 1))
-  Roll { reports, animals, is_balanced, suggestions }
+  Roll { reports, animals, doubtful_heads, is_balanced, suggestions }
 }
 
 // Lists the candidates of all the passes, each once and with its best agreement.
@@ -160,4 +165,20 @@ fn call_animal(number: Int, reports: [Report]) -> Animal {
   }
 
   Animal { number, standing, heads }
+}
+
+// A crowded reader can catch a listed animal's tag while a stray is at it. So a head is doubtful if
+// a number outside the consignment agrees as well as the animal that it's identified as, or better.
+fn find_doubtful_heads(reports: [Report]) -> List<Size> {
+  claim lists_doubtful_heads(result, reports)
+
+  var heads = List<Size>()
+  for head, report in reports {
+    [animal] = report.on_consignment else continue
+    if report.outside_consignment.any(stray => stray.agreement >= animal.agreement) {
+      heads.push(head)
+    }
+  }
+
+  heads
 }

@@ -13,10 +13,13 @@ pub fn call_roll(
 ) -> Roll {
   reports = heads.map(head => report(tags, consignment, head, threshold_of))
   animals = Set.of(consignment).keys().sorted().map(number => animal(number, reports))
+  doubtful_heads = List<Size>.filled_by(heads.size, at => at).filter(at => is_doubtful(reports[at]))
   Roll {
     reports,
     animals,
+    doubtful_heads,
     is_balanced: reports.count(each => each.verdict is :identified(_)) == heads.size
+      and doubtful_heads.size == 0
       and animals.count(each => each.standing == :present) == animals.size,
     suggestions: suggestions(tags, heads, reports, animals, least_agreement),
   }
@@ -49,6 +52,13 @@ fn report(
     on_consignment: aboard,
     outside_consignment: candidates.filter(each => not aboard.has(each)),
   }
+}
+
+fn is_doubtful(head: Report) -> Bool {
+  :identified(number) = head.verdict else return false
+  head.on_consignment.any(own => {
+    own.number == number and head.outside_consignment.any(other => other.agreement >= own.agreement)
+  })
 }
 
 fn animal(number: Int, reports: [Report]) -> Animal {

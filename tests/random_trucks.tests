@@ -100,6 +100,7 @@ test "reordering heads, passes or the consignment only renumbers the heads" (see
         .map(pair => Pair { ..pair, head: was[pair.head] })
         .sorted_by(pair => pair.head)
       == before.suggestions
+    expect after.doubtful_heads.map(at => was[at]).sorted() == before.doubtful_heads
     expect after.is_balanced == before.is_balanced
   }
 }
