@@ -1,0 +1,84 @@
+// With no threshold stated, a roll call reads no pass below the format's floor.
+
+import eartag { Candidate, Format, RefusedPass, Report }
+import ./trucks { a, b, c, head, identified, nobody, pass, stray, suggested, torn, unseen }
+
+// A pass that reads these symbols, where the rest of the tag is torn off.
+fn scrap(format: Format, symbols: [u8]) -> List<u8?> {
+  List.filled_by(format.symbol_count, at => symbols.get(at))
+}
+
+test "three symbols with two bits misread aren't taken for a herdmate" {
+  format = Format(64, 999)
+  misread = scrap(format, [2, 23, 46])
+  expect format.call_roll([532, 533], [head([misread])]).reports == [nobody]
+
+  whole = scrap(format, format.encode(533))
+  expect format.call_roll([532, 533], [head([misread, whole])]).reports == [identified(533, 64)]
+}
+
+test "a number up to 999 needs five symbols" {
+  format = Format(64, 999)
+  tag = format.encode(533)
+  expect format.call_roll([532, 533], [head([scrap(format, tag[..4])])]).reports == [nobody]
+  expect format.call_roll([532, 533], [head([scrap(format, tag[..5])])]).reports
+    == [identified(533, 5)]
+}
+
+test "a stuck bit on a torn tag isn't taken for a near number" {
+  (format, animal, near, symbols_left, bit) = each(
+    (Format(64), 826_012_345_600_513, 825_030_401_764_074, 9, u8(0x04)),
+    (Format(16, 99_999), 4995, 6152, 5, u8(0x80)),
+  )
+
+  reading = scrap(format, format.encode(animal)[..symbols_left].map(symbol => symbol & ~bit))
+  roll = format.call_roll([animal, near], [head([reading])])
+  expect roll.reports == [nobody]
+  expect roll.suggestions.is_empty()
+}
+
+test "a 15-digit number needs 13 symbols, and is only suggested by 12" {
+  heads = [head([torn(a, 13)]), head([torn(b, 12)]), head([pass(c, 24)])]
+  roll = Format(64).call_roll([a, b, c], heads)
+  expect roll.reports == [identified(a, 13), nobody, nobody]
+  expect suggested(roll) == [(1, b, 12), (2, c, 24)]
+}
+
+test "a stray isn't identified by a scrap of the listed animal" {
+  roll = Format(64).call_roll([a], [head([pass(stray, 64), torn(a, 8)])])
+  expect roll.reports == [
+    Report {
+      verdict: :not_on_consignment,
+      on_consignment: [],
+      outside_consignment: [Candidate { number: stray, agreement: 64 }],
+    },
+  ]
+
+  expect roll.animals == [unseen(a)]
+  expect roll.doubtful_heads.is_empty()
+  expect not roll.is_balanced
+}
+
+test "a short tag's floor is its default threshold" {
+  format = Format(8, 9999)
+  heads = [
+    head([scrap(format, format.encode(4100)[..4])]),
+    head([scrap(format, format.encode(4101)[..3])]),
+  ]
+
+  expect format.call_roll([4100, 4101], heads).reports == [identified(4100, 4), nobody]
+  expect Format(8).call_roll([a], [head([scrap(Format(8), Format(8).encode(a))])]).is_balanced
+}
+
+test "a stated threshold can be below the floor, but not below a pass's own lowest" {
+  heads = [head([torn(b, 12)])]
+  roll = Format(64).call_roll([b], heads, threshold: 10)
+  expect roll.reports == [identified(b, 12)]
+  expect roll.is_balanced
+
+  expect Format(64).call_roll([b], heads, threshold: 9) fails RefusedPass {
+    head: 0,
+    pass: 0,
+    problem: :threshold_too_low(10),
+  }
+}
