@@ -62,6 +62,45 @@ pub proof fn stuck_bit_suggests_no_neighbor(
   }
 }
 
+// With no threshold stated, that limit holds for every pass of a roll call. A candidate that's near
+// the animal's number can only come from a pass with some other damage.
+pub proof fn stuck_bit_gives_a_head_no_neighbor(
+  format: Format,
+  truck: [Int],
+  heads: [Head],
+  least_agreement: Int,
+  head: Size,
+  animal: Int,
+  near: Candidate,
+) {
+  spec k = eartag.byte_count(format.max_number)
+
+  require format.threshold() >= 2 * k - 1, head < heads.size, 0 <= animal <= format.max_number
+  require 0 < (near.number - animal).abs() < pow256(k - 1)
+
+  claim if format.call_roll(truck, heads, none, least_agreement) returns roll
+      and (roll.reports[head].on_consignment.has(near)
+        or roll.reports[head].outside_consignment.has(near)) {
+    any reading in heads[head].passes {
+      format.fits_pass(near.number, reading, none)
+        and near.agreement == format.true_agreement(near.number, reading)
+        and every bit: u8 { not format.has_only_flips(animal, bit, reading) }
+    }
+  }
+
+  prove every reading in heads[head].passes {
+    every bit: u8 {
+      if format.has_only_flips(animal, bit, reading) {
+        not format.fits_pass(near.number, reading, none)
+      }
+    }
+  } by {
+    if format.fits_pass(near.number, reading, none) {
+      eartag.flips_favor_no_neighbor(format, animal, near.number, bit, reading)
+    }
+  }
+}
+
 spec fn fits_head(format: Format, number: Int, head: Head, threshold: Int?) -> Bool {
   any reading in head.passes { format.fits_pass(number, reading, threshold) }
 }

@@ -1,6 +1,7 @@
 // With no threshold stated, a roll call reads no pass below the format's floor.
 
 import eartag { Candidate, Format, RefusedPass, Report }
+import random
 import ./trucks { a, b, c, head, identified, nobody, pass, stray, suggested, torn, unseen }
 
 // A pass that reads these symbols, where the rest of the tag is torn off.
@@ -80,5 +81,21 @@ test "a stated threshold can be below the floor, but not below a pass's own lowe
     head: 0,
     pass: 0,
     problem: :threshold_too_low(10),
+  }
+}
+
+test "two misread bits never give another number, however little of a tag is left" (seed: u32) {
+  var rng = random.new(seed)
+  for bytes in 2..=8 {
+    format = Format(24 + rng.below(41), Int.max_value() >> (64 - 8 * bytes))
+    for symbols_left in 1..=16 {
+      animal = rng.below(format.max_number)
+      var symbols = format.encode(animal)
+      symbols.truncate(symbols_left)
+      for _ in 0..2 { symbols[rng.below(symbols_left)] ^= u8(1) << rng.below(8) }
+
+      roll = format.call_roll([animal], [head([scrap(format, symbols)])])
+      expect roll.reports[0].outside_consignment.is_empty()
+    }
   }
 }
