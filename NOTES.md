@@ -30,6 +30,8 @@
 13. Lowering the least agreement only adds suggestions. None that a higher one gives is lost or changed.
 14. A truck of 1,000 animals and 1,000 heads, with three passes of 64 symbols each, takes under a second
     at any least agreement.
+15. With no threshold stated, README.md's limit on stuck bits holds for every pass of a roll call, in
+    each format whose default threshold is at least 2k − 1.
 
 ## Other rules
 - A number that's listed twice on a consignment is one animal.

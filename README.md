@@ -97,9 +97,10 @@ Check whether head 1 is 826012345600101 (15 symbols agree)
 The truck doesn't balance
 ```
 
-- **`reports`** has one for each head. Each pass is shortlisted at the stated threshold, or else at its
-  own lowest. The head's candidates are those of all its passes, each once, with its best agreement on
-  those shortlists. Its verdict is against the whole consignment, whatever the other heads read.
+- **`reports`** has one for each head. Each pass is shortlisted at the stated threshold, or else at the
+  higher of its own lowest and the format's floor (see "Thresholds"). The head's candidates are those of
+  all its passes, each once, with its best agreement on those shortlists. Its verdict is against the whole
+  consignment, whatever the other heads read.
 - **`animals`** lists each number on the consignment once, lowest first, with the `heads` that are
   identified as it. Its `standing` is `present` if there's exactly one, `disputed` if there are more,
   and `unseen` if there's none, as for a number outside the format's range.
@@ -194,6 +195,12 @@ Report a symbol that you can't read as `none`, since gaps allow a lower threshol
 symbols left, `format.shortlist(reading, format.lowest_threshold(reading))` needs 12 to be right.
 A threshold below the lowest is refused.
 
+A roll call with no stated threshold reads no pass below the format's **floor**. That's the higher of 5
+and 2k − 1, or the default threshold if that's lower. So with 64 symbols it's 5 for numbers up to 999, and
+13 for 15 digits. A scrap with fewer right symbols identifies nobody, though it may be suggested. **The
+floor makes a wrong animal rarer without ruling one out,** above all on very short tags, where it can be
+as low as k + 1. It doesn't apply to a stated threshold, or to a call on a single reading.
+
 An animal whose tag falls below the threshold isn't a candidate. So if the reader picks up enough of
 a neighbor's tag and too little of the animal's own, it's the neighbor that is identified.
 
@@ -226,8 +233,8 @@ The first two readings are the other tag in all 64 symbols, so no decoder could 
 to find the tag's start and direction, and test itself for stuck bits. The risk is greatest with a
 small `max_number`, where the other number is likelier to be a real animal's, and with a short tag.
 Give 15-digit numbers at least 18 symbols, so that the default threshold is 13 or more and the limit
-on stuck bits below applies. In a roll call, also state `format.threshold()` as the threshold, or a
-torn pass can be read at a lower one.
+on stuck bits below applies. In a roll call, the floor then keeps that limit on torn passes too, unless
+you state a threshold below it.
 
 ## What's proved
 
@@ -260,6 +267,7 @@ They're proved of the real code, down to its field arithmetic, and `stet prove -
 - A report shows every candidate, in the right one of its two lists, and in the shortlist's order.
 
 **Roll calls**
+- A pass's threshold is the one that you stated, or else the higher of the floor and its own lowest.
 - A head's report shows every number that meets the threshold in any of its passes, and no other. Each
   is shown once, in the right list and in order, with its best agreement in the passes where it does.
 - A head is identified as an animal exactly when that's the only one on the consignment which meets
@@ -275,6 +283,8 @@ They're proved of the real code, down to its field arithmetic, and `stet prove -
 - Reordering heads, passes or the consignment changes nothing in a roll but the heads' numbers.
 - A call is refused exactly when a pass has the wrong size, or the stated threshold is too low for it.
   The refusal names the first such head and pass, and the size or lowest threshold that it needs.
+- With no threshold stated, the limit on stuck bits holds for every pass, in each format whose default
+  threshold is at least 2k − 1. A nearer candidate can only come from a pass with other damage.
 - A head that's worn blank has no candidates.
 
 **Suggestions**
@@ -301,7 +311,7 @@ proved never to fail.
 
 ### Where the proofs stop
 
-- The claims spell out the formula, Sudan's condition and a stuck bit in definitions.stet, using
+- The claims spell out the formula, Sudan's condition, the floor and a stuck bit in definitions.stet, using
   `times`, `value_at` and `term_count` from algebra/. That those say what this page does is for a
   reader to check. Tests pin a known tag, and the thresholds in the table.
 - They say which pairs end up suggested, without going through the repeated steps of "Calling the
@@ -310,9 +320,8 @@ proved never to fail.
   at the reader. A neighbor's tag can be picked up, a tag can fit by chance, and a reader can be faulty.
   So a truck can balance with a stray aboard, if its own number isn't a candidate, or is a weaker one than
   the listed animal.
-- The limit on stuck bits needs a threshold of 2k − 1. A roll call with no stated threshold goes below
-  that on a torn pass, to as little as 8 for 15-digit numbers, and can then identify a nearer number.
-  The limit doesn't cover suggestions.
+- The limit on stuck bits needs a threshold of 2k − 1. It doesn't cover a lower one that you state, a tag
+  so short that its default is lower, or suggestions.
 - A head is only worn blank if no pass of it reads two different symbols. With one stray symbol in any
   pass, it's treated like any other head, and a low least agreement can suggest it by chance.
 - They don't limit time or memory, and don't cover running out of memory.

@@ -108,13 +108,21 @@ pub spec fn have_size(passes: [List<u8?>], size: Int) -> Bool {
   every reading in passes { reading.size == size }
 }
 
-// The number meets the stated threshold in this pass, or else the pass's own lowest.
+// The floor is the higher of 5 and 2k - 1, or the default threshold if that's lower.
+pub spec fn Format.meets_floor(self, agreement: Int) -> Bool {
+  (agreement >= 5 and agreement >= 2 * byte_count(@max_number) - 1)
+    or @is_high_enough(agreement, @symbol_count)
+}
+
+// The number meets the stated threshold in this pass, or else both the floor and the pass's own
+// lowest.
 pub spec fn Format.fits_pass(self, number: Int, reading: [u8?], threshold: Int?) -> Bool {
   0 <= number <= @max_number
     and if threshold is some(given) {
       @true_agreement(number, reading) >= given
     } else {
-      @is_high_enough(@true_agreement(number, reading), readable_count(reading))
+      @meets_floor(@true_agreement(number, reading))
+        and @is_high_enough(@true_agreement(number, reading), readable_count(reading))
     }
 }
 

@@ -28,8 +28,9 @@ pub RefusedPass is Shown {
   fn text(self) -> Text { "head {@head}, pass {@pass}: {@problem}" }
 }
 
-// The heads are in unloading order. Without a threshold, each pass is shortlisted at its own
-// lowest. A suggestion needs least_agreement, which counts as 1 if it's lower.
+// The heads are in unloading order. Without a threshold, each pass is shortlisted at the higher of
+// its own lowest and the format's floor, which README.md gives. A suggestion needs least_agreement,
+// which counts as 1 if it's lower.
 pub fn Format.call_roll(
   self,
   consignment: [Int],
@@ -113,7 +114,7 @@ fn Format.head_candidates(self, head: Size, passes: [List<u8?>], threshold: Int?
   for pass, reading in passes {
     invariant every earlier in passes[..pass] { @has_all_fits(candidates, earlier, threshold) }
 
-    shortlist = @shortlist(reading, threshold else @lowest_threshold(reading)) catch problem {
+    shortlist = @shortlist(reading, threshold else @pass_threshold(reading)) catch problem {
       fail RefusedPass { head, pass, problem }
     }
 
@@ -123,6 +124,14 @@ fn Format.head_candidates(self, head: Size, passes: [List<u8?>], threshold: Int?
 
   sort_best_first(edit candidates)
   candidates
+}
+
+// A scrap's own lowest threshold leaves just one symbol to check the rest, so a little damage can
+// make it another animal's. The floor asks for 5, and for the 2k - 1 that the limit on stuck bits
+// needs, but never for more than a whole tag has to meet.
+fn Format.pass_threshold(self, reading: [u8?]) -> Size fails Problem {
+  floor = min(max(5, 2 * @number_bytes - 1), @threshold())
+  max(floor, @lowest_threshold(reading))
 }
 
 fn keep_best(edit candidates: List<Candidate>, found: [Candidate]) {

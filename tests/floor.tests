@@ -71,6 +71,20 @@ test "a short tag's floor is its default threshold" {
   expect Format(8).call_roll([a], [head([scrap(Format(8), Format(8).encode(a))])]).is_balanced
 }
 
+test "the floor rises with the size of the numbers" {
+  (bytes, floor) = each((2, 5), (3, 5), (4, 7), (5, 9), (6, 11), (7, 13), (8, 15))
+  animal = Int.max_value() >> (64 - 8 * bytes)
+  format = Format(64, animal)
+  tag = format.encode(animal)
+  heads = [head([scrap(format, tag[..floor])]), head([scrap(format, tag[..floor - 1])])]
+  expect format.call_roll([animal], heads).reports == [identified(animal, floor), nobody]
+}
+
+test "a single reading has no floor" {
+  expect Format(64).lowest_threshold(torn(a, 8)) == 8
+  expect Format(64).shortlist(torn(a, 8), 8).check([a]) == identified(a, 8)
+}
+
 test "a stated threshold can be below the floor, but not below a pass's own lowest" {
   heads = [head([torn(b, 12)])]
   roll = Format(64).call_roll([b], heads, threshold: 10)

@@ -60,21 +60,22 @@ fn Truck.roll(self) -> Roll {
   @format.call_roll(@consignment, @heads, @threshold, @least_agreement)
 }
 
+// These formats have two-byte numbers and at least 12 symbols, so their floor is 5.
+fn Truck.threshold_of(self, reading: [u8?]) -> Int {
+  lowest = @format.lowest_threshold(reading) catch _ { panic("a pass has the wrong size") }
+  @threshold else max(5, lowest)
+}
+
 test "a roll is what the plain version gives" (seed: u32) {
   var rng = random.new(seed)
   for truck in random_trucks(edit rng) {
-    expect truck.roll()
-      == plain_roll.call_roll(
-        truck.tags,
-        truck.consignment,
-        truck.heads,
-        truck.least_agreement,
-        reading => {
-          truck.threshold else (truck.format.lowest_threshold(reading) catch _ {
-            panic("a pass has the wrong size")
-          })
-        },
-      )
+    expect truck.roll() == plain_roll.call_roll(
+      truck.tags,
+      truck.consignment,
+      truck.heads,
+      truck.least_agreement,
+      reading => truck.threshold_of(reading),
+    )
   }
 }
 
