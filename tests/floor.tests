@@ -2,12 +2,7 @@
 
 import eartag { Candidate, Format, RefusedPass, Report }
 import random
-import ./trucks { a, b, c, head, identified, nobody, pass, stray, suggested, torn, unseen }
-
-// A pass that reads these symbols, where the rest of the tag is torn off.
-fn scrap(format: Format, symbols: [u8]) -> List<u8?> {
-  List.filled_by(format.symbol_count, at => symbols.get(at))
-}
+import ./trucks { a, b, c, head, identified, nobody, pass, scrap, stray, suggested, torn, unseen }
 
 test "three symbols with two bits misread aren't taken for a herdmate" {
   format = Format(64, 999)

@@ -26,6 +26,11 @@ pub fn head(passes: [List<u8?>]) -> Head { Head { passes } }
 
 pub fn torn(animal: Int, count: Int) -> List<u8?> { pass(animal, count, rest: none) }
 
+// A pass that reads these symbols, where the rest of the tag is torn off.
+pub fn scrap(format: Format, symbols: [u8]) -> List<u8?> {
+  List.filled_by(format.symbol_count, at => symbols.get(at))
+}
+
 pub fn suggested(roll: Roll) -> List<(Int, Int, Int)> {
   roll.suggestions.map(pair => (Int(pair.head), pair.animal, Int(pair.agreement)))
 }
