@@ -274,6 +274,31 @@ pub proof fn blank_head_is_nobody(
   }
 }
 
+// The two heads have the same passes, apart from blank ones.
+spec fn differ_in_blanks(a: Head, b: Head) -> Bool {
+  (every reading in a.passes { eartag.is_blank(reading) or b.passes.has(reading) })
+    and every reading in b.passes { eartag.is_blank(reading) or a.passes.has(reading) }
+}
+
+// Adding blank passes to any of the heads changes nothing in a roll, unless the call is then
+// refused.
+pub proof fn blank_passes_change_nothing(
+  format: Format,
+  truck: [Int],
+  heads: [Head],
+  other_heads: [Head],
+  threshold: Int?,
+  least_agreement: Int,
+) {
+  require heads.size == other_heads.size
+  require every n, head in heads { differ_in_blanks(head, other_heads[n]) }
+
+  claim if format.call_roll(truck, heads, threshold, least_agreement) returns roll
+      and format.call_roll(truck, other_heads, threshold, least_agreement) returns other {
+    roll == other
+  }
+}
+
 // The head at n is at to[n] among the others, with its passes in any order, and `back` undoes that.
 spec fn is_moved(heads: [Head], others: [Head], to: [Size], back: [Size]) -> Bool {
   heads.size == others.size == to.size == back.size

@@ -115,3 +115,20 @@ test "a higher least agreement only drops the suggestions that fall short of it"
       == Roll { ..roll, suggestions: roll.suggestions.filter(pair => pair.agreement >= higher) }
   }
 }
+
+test "adding a blank pass to each head changes nothing" (seed: u32) {
+  var rng = random.new(seed)
+  for least_agreement in 0..10 {
+    truck = random_truck(least_agreement, edit rng)
+    var with_blanks = copy truck
+    for edit head in with_blanks.heads {
+      // The symbol is from some animal's tag, so that the pass can agree with it.
+      symbol = truck.tags[rng.below(truck.tags.size)][rng.below(truck.format.symbol_count)]
+      var blank = List<u8?>.filled(truck.format.symbol_count, symbol)
+      for _ in 0..rng.below(blank.size) { blank[rng.below(blank.size)] = none }
+      head.passes.insert(rng.below(head.passes.size + 1), blank)
+    }
+
+    expect with_blanks.roll() == truck.roll()
+  }
+}
