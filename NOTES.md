@@ -1,14 +1,5 @@
 # Notes
 
-## Open questions
-- **May a low least agreement suggest a blank tag?** A blank pass can agree with an animal by chance, in
-  up to 8 places. One that reads 0x02 everywhere agrees with 826012345600101 in one, so the ticket's
-  rule would suggest it at 1. Rule 6 forbids that, and the ticket doesn't name rule 6, so for now it's
-  never suggested. That includes a head with just one readable symbol in each pass.
-- **Should a blank pass count toward suggestions at all?** For now it does wherever rule 6 allows, since
-  the ticket leaves ties and the steps as they are. So below 9, a blank head's chance fit can keep
-  another head from being suggested, and a head that isn't blank can get its agreement from a blank pass.
-
 ## Rules that must always hold
 1. Every number that meets the stated threshold is on the shortlist.
 2. No other number is on it, and none is on it twice.
@@ -16,7 +7,7 @@
 4. An animal is identified when exactly one candidate is on the consignment, and only then.
 5. Every candidate is shown, whether or not it's on the consignment.
 6. A tag that's worn blank, so that every symbol reads the same, is neither identified nor suggested
-   as any animal.
+   as any animal, at any least agreement.
 7. A number's tag never changes, since it stays in an ear for years. README.md has the formula.
 8. No format, reading, threshold, least agreement, consignment or list of heads can stop the caller's
    program.
@@ -32,6 +23,7 @@
     at any least agreement.
 15. With no threshold stated, README.md's limit on stuck bits holds for every pass of a roll call, in
     each format whose default threshold is at least 2k − 1.
+16. Adding a blank pass to a head changes nothing in a roll, unless the call is then refused.
 
 ## Other rules
 - A number that's listed twice on a consignment is one animal.

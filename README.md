@@ -117,10 +117,14 @@ and the open heads, which are all but those identified as a present animal. A pa
 of the animal's tag with the head's best pass for it, whatever the threshold. A pair is suggested if
 that meets the least agreement, which is 9 unless you state another, and is higher than for every other
 open pair with its head or its animal. Those two are then no longer open, and this repeats until no pair
-qualifies. So a tie is never broken by order. A head that's worn blank is never suggested.
+qualifies. So a tie is never broken by order.
 
-If any pass has the wrong size, or the stated threshold is too low for it, the whole call is refused.
-The `RefusedPass` has the first such `head` and `pass`, and the `problem`.
+A pass is blank if it doesn't read two different symbols. It has no part in suggestions: a pair's
+agreement comes from the head's other passes, and a head with no others is in no pair. So a blank tag is
+never suggested, at any least agreement.
+
+If any pass has the wrong size, or the stated threshold is too low for it, the whole call is refused,
+even if that pass is blank. The `RefusedPass` has the first such `head` and `pass`, and the `problem`.
 
 **A crowded reader can still make the wrong head count as an animal.** If it picks up a neighbor's tag
 and too little of the head's own, the head is identified as the neighbor. The roll shows a dispute only
@@ -168,10 +172,6 @@ a roll but its suggestions, and lowering it only adds to them.
 **The lower it is, the likelier a suggestion is to be a chance fit.** Misread symbols can match by
 chance, and two animals' tags can share up to k − 1 symbols (see "The tag"), which is 6 for 15-digit
 numbers. Numbers that are close together usually share their first symbol.
-
-A head is worn blank if no pass of it reads two different symbols. It isn't suggested at any least
-agreement, though it can agree with an animal in up to k places. Its pairs still count as open, so one
-of them can keep another head from being suggested, if that head agrees with the animal no better.
 
 ## Thresholds
 
@@ -247,7 +247,7 @@ They're proved of the real code, down to its field arithmetic, and `stet prove -
   that the formula above gives.
 - The best agreement comes first, and then the lowest number.
 - A tag that isn't worn gives its own number and no other, at the default threshold.
-- If all the readable symbols are the same, the shortlist is empty.
+- If all the readable symbols are the same, the shortlist is empty, and no number agrees in 9 places.
 - If the only damage is gaps and one stuck bit, and the threshold is at least 2k − 1, then any other
   candidate is at least 256ᵏ⁻¹ away from the animal's number. For 15-digit numbers, that's a threshold
   of 13 and a distance of 281 trillion. The animal's own number may still miss the threshold.
@@ -285,21 +285,21 @@ They're proved of the real code, down to its field arithmetic, and `stet prove -
   The refusal names the first such head and pass, and the size or lowest threshold that it needs.
 - With no threshold stated, the limit on stuck bits holds for every pass, in each format whose default
   threshold is at least 2k − 1. A nearer candidate can only come from a pass with other damage.
-- A head that's worn blank has no candidates.
+- A head whose passes are all blank has no candidates, and is never suggested.
+- Adding a blank pass to a head changes nothing in a roll, unless the call is then refused.
 
 **Suggestions**
 - An open head is suggested as an open animal exactly when all of these hold:
-  - They meet the least agreement, and the head isn't worn blank.
+  - They meet the least agreement, in a pass that isn't blank.
   - Neither is in a suggestion with a higher agreement.
   - Each rival is ruled out. A rival is another open pair with the same head or animal, which agrees
     as well or better. It's ruled out if its head or animal is in a suggestion that beats it.
-- A suggestion's agreement is the true count in the head's best pass for that animal.
+- A suggestion's agreement is the true count in the head's best pass for that animal, blank ones aside.
 - Suggestions are in order of their heads, and no head or animal is in two.
 - The least agreement is 9 if it's left out. A pair that agrees nowhere is never suggested, and a least
   agreement above the tag's count of symbols gives no suggestions.
 - The least agreement changes nothing in a roll but its suggestions, and changes no refusal.
 - Lowering it only adds suggestions. None that a higher one gives is lost or changed.
-- A blank pass never agrees with an animal in 9 places, so from 9 up no suggestion rests on one.
 
 **Tags and formats**
 - `encode` follows the formula above, and refuses just the numbers outside the format's range.
@@ -322,8 +322,8 @@ proved never to fail.
   the listed animal.
 - The limit on stuck bits needs a threshold of 2k − 1. It doesn't cover a lower one that you state, a tag
   so short that its default is lower, or suggestions.
-- A head is only worn blank if no pass of it reads two different symbols. With one stray symbol in any
-  pass, it's treated like any other head, and a low least agreement can suggest it by chance.
+- A pass is only blank if it doesn't read two different symbols. With one stray symbol, it's treated like
+  any other pass, and a low least agreement can suggest its head by chance.
 - They don't limit time or memory, and don't cover running out of memory.
 
 ## What's only tested

@@ -38,10 +38,6 @@ pub spec fn is_blank(reading: [u8?]) -> Bool {
   }
 }
 
-pub spec fn Head.is_worn_blank(self) -> Bool {
-  every reading in @passes { is_blank(reading) }
-}
-
 // Each symbol is unreadable, or the number's own, or that with these bits flipped. It's all that
 // one stuck bit can do to a tag.
 pub spec fn Format.has_only_flips(self, number: Int, bits: u8, reading: [u8?]) -> Bool {
@@ -228,7 +224,7 @@ pub spec fn lists_each_once(animals: [Animal], consignment: [Int]) -> Bool {
 }
 
 // The pair's head and animal are open before anything is suggested, and its agreement is that of
-// the head's best pass. A head with no passes has no agreement to suggest or to rival.
+// the head's best pass that isn't blank. A head with no such pass is in no pair.
 pub spec fn Format.is_open_pair(self, pair: Pair, heads: [Head], animals: [Animal]) -> Bool {
   0 <= pair.animal <= @max_number
     and pair.head < heads.size
@@ -244,8 +240,12 @@ pub spec fn is_open_head(head: Size, animals: [Animal]) -> Bool {
 pub spec fn Format.is_best_agreement(self, best: Int, number: Int, passes: [List<u8?>]) -> Bool {
   require number >= 0
 
-  (any reading in passes { @true_agreement(number, reading) == best })
-    and every reading in passes { @true_agreement(number, reading) <= best }
+  (any reading in passes {
+    not is_blank(reading) and @true_agreement(number, reading) == best
+  })
+    and every reading in passes {
+      is_blank(reading) or @true_agreement(number, reading) <= best
+    }
 }
 
 pub spec fn Pair.overlaps(self, other: Pair) -> Bool {
@@ -262,8 +262,7 @@ pub spec fn Pair.is_rival_of(self, pair: Pair) -> Bool {
   self != pair and @overlaps(pair) and @agreement >= pair.agreement
 }
 
-// The pair agrees well enough, and its head isn't blank. Better suggestions have left it open, and
-// closed each of its rivals.
+// The pair agrees well enough. Better suggestions have left it open, and closed each of its rivals.
 pub spec fn Format.qualifies(
   self,
   pair: Pair,
@@ -274,7 +273,6 @@ pub spec fn Format.qualifies(
 ) -> Bool {
   @is_open_pair(pair, heads, animals)
     and pair.agreement >= max(least_agreement, 1)
-    and not heads[pair.head].is_worn_blank()
     and not pair.is_closed_by(suggestions)
     and every rival: Pair {
       if @is_open_pair(rival, heads, animals) and rival.is_rival_of(pair) {

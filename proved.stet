@@ -297,6 +297,30 @@ pub proof fn blank_passes_change_nothing(
       and format.call_roll(truck, other_heads, threshold, least_agreement) returns other {
     roll == other
   }
+
+  if format.call_roll(truck, heads, threshold, least_agreement) returns roll
+      and format.call_roll(truck, other_heads, threshold, least_agreement) returns other {
+    prove every n in 0..heads.size { roll.reports[n] == other.reports[n] } by {
+      same_report(
+        format,
+        threshold,
+        truck,
+        truck,
+        heads[n],
+        other_heads[n],
+        roll.reports[n],
+        other.reports[n],
+      )
+    }
+
+    prove roll.reports == other.reports
+    same_animals(truck, roll.reports, roll.animals, other.animals)
+    same_members_sorted(roll.doubtful_heads, other.doubtful_heads, (x, y) => x < y)
+    blanks_suggest_nothing(
+      format, heads, other_heads, roll.animals, least_agreement, roll.suggestions,
+      other.suggestions,
+    )
+  }
 }
 
 // The head at n is at to[n] among the others, with its passes in any order, and `back` undoes that.
@@ -432,10 +456,7 @@ pub proof fn least_agreement_only_changes_suggestions(
     }
 
     same_members_sorted(roll.doubtful_heads, other.doubtful_heads, (x, y) => x < y)
-    same_numbers(truck, truck, roll.animals, other.animals)
-    prove every at in 0..roll.animals.size { roll.animals[at] == other.animals[at] } by {
-      same_members_sorted(roll.animals[at].heads, other.animals[at].heads, (x, y) => x < y)
-    }
+    same_animals(truck, roll.reports, roll.animals, other.animals)
   }
 }
 
@@ -492,8 +513,7 @@ pub proof fn least_agreement_is_9_by_default(
   }
 }
 
-// A blank pass never agrees with an animal in 9 places. So from 9 up, it has no part in
-// suggestions.
+// A blank pass never agrees with an animal in 9 places.
 pub proof fn blank_pass_falls_short_of_9(format: Format, animal: Int, reading: [u8?]) {
   require animal >= 0, reading.size == format.symbol_count, eartag.is_blank(reading)
   claim format.true_agreement(animal, reading) < 9

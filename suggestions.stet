@@ -6,7 +6,8 @@ part of eartag
 // The least agreement for a suggestion, unless a roll call states another.
 pub const least_suggested_agreement = 9
 
-// A head, an animal, and how well the animal's tag agrees with the head's best pass for it.
+// A head, an animal, and how well the animal's tag agrees with the head's best pass for it. Blank
+// passes don't count.
 pub data Pair { head: Size, animal: Int, agreement: Size }
 
 fn Format.suggestions(self, heads: [Head], animals: [Animal], least: Int) -> List<Pair> {
@@ -18,8 +19,13 @@ fn Format.suggestions(self, heads: [Head], animals: [Animal], least: Int) -> Lis
     result.has(pair) == @qualifies(pair, heads, animals, least, result)
   }
 
-  pairs = @open_pairs(heads, animals, least)
-  var suggestions = clear_winners(pairs, blank_heads(heads), least, @symbol_count)
+  legible = heads.map(head => head.without_blanks())
+  prove every pair: Pair {
+    @is_open_pair(pair, legible, animals) == @is_open_pair(pair, heads, animals)
+  }
+
+  pairs = @open_pairs(legible, animals, least)
+  var suggestions = clear_winners(pairs, least, @symbol_count)
   spec winners = suggestions
   suggestions.sort_by(pair => pair.head)
   prove every pair: Pair { pair.is_closed_by(suggestions) == pair.is_closed_by(winners) }
@@ -31,6 +37,7 @@ fn Format.suggestions(self, heads: [Head], animals: [Animal], least: Int) -> Lis
 fn Format.open_pairs(self, heads: [Head], animals: [Animal], least: Int) -> List<Pair> {
   proved require least >= 1
   proved require every head in heads { have_size(head.passes, @symbol_count) }
+  proved require have_no_blanks(heads)
   proved require animals.all_distinct(animal => animal.number)
   claim has_no_repeats(result)
   claim every pair in result { pair.agreement <= @symbol_count }
@@ -74,6 +81,7 @@ fn Format.pairs_with(
 ) -> List<Pair> {
   require 0 <= animal <= @max_number
   proved require least >= 1
+  proved require have_no_blanks(heads)
   proved require open_heads.all_distinct(head => head)
   proved require every head in open_heads {
     head < heads.size and have_size(heads[head].passes, @symbol_count)
@@ -116,18 +124,12 @@ fn best_agreement(tag: [u8], passes: [List<u8?>]) -> Size {
   best
 }
 
-// The heads whose tags are worn blank. Such a tag can still agree with an animal in up to 8 places.
-fn blank_heads(heads: [Head]) -> Set<Size> {
-  claim every at: Size {
-    result.has(at) == (at < heads.size and heads[at].is_worn_blank())
-  }
+// A blank pass shows nothing of any animal, though it can agree with one in up to 8 places.
+fn Head.without_blanks(self) -> Head {
+  claim every reading in result.passes { @passes.has(reading) and not is_blank(reading) }
+  claim every reading in @passes { is_blank(reading) or result.passes.has(reading) }
 
-  var blanks = Set<Size>()
-  for at, head in heads {
-    if head.passes.all(reading => reads_all_alike(reading)) { blanks.add(at) }
-  }
-
-  blanks
+  Head { passes: @passes.filter(reading => not reads_all_alike(reading)) }
 }
 
 fn reads_all_alike(reading: [u8?]) -> Bool {
@@ -137,15 +139,14 @@ fn reads_all_alike(reading: [u8?]) -> Bool {
   reading.all(symbol => symbol is none or symbol == first)
 }
 
-// Repeatedly takes a pair that beats every other open one with its head or its animal. A blank
-// head's pair is never taken, so it stays open as a rival, just as a tied one does.
+// Repeatedly takes a pair that beats every other open one with its head or its animal.
 //
 // Only a better pair can clear a rival out of the way, so one sweep from the best agreement down
 // finds them all. Pairs that agree equally are counted before any is taken, so order breaks no tie.
-fn clear_winners(pairs: [Pair], blanks: Set<Size>, least: Int, most: Size) -> List<Pair> {
+fn clear_winners(pairs: [Pair], least: Int, most: Size) -> List<Pair> {
   proved require has_no_repeats(pairs)
   proved require every pair in pairs { least <= pair.agreement <= most }
-  claim every pair: Pair { result.has(pair) == wins(pair, pairs, blanks, result) }
+  claim every pair: Pair { result.has(pair) == wins(pair, pairs, result) }
   claim are_apart(result)
 
   var winners = List<Pair>(), taken_heads = Set<Size>(), taken_animals = Set<Int>()
@@ -154,7 +155,7 @@ fn clear_winners(pairs: [Pair], blanks: Set<Size>, least: Int, most: Size) -> Li
   var heads = Tally {}, animals = Tally {}
   spec var reached = List<Pair>()
   for agreement in reverse least..most + 1 {
-    invariant is_swept(agreement, pairs, blanks, reached, winners)
+    invariant is_swept(agreement, pairs, reached, winners)
     invariant every head: Size {
       taken_heads.has(head) == any pair in winners { pair.head == head }
     }
@@ -189,9 +190,7 @@ fn clear_winners(pairs: [Pair], blanks: Set<Size>, least: Int, most: Size) -> Li
 
     prove are_tallied(reached + equals, heads, animals)
     clear = equals.filter(pair => {
-      not heads.repeated.has(pair.head)
-        and not animals.repeated.has(pair.animal)
-        and not blanks.has(pair.head)
+      not heads.repeated.has(pair.head) and not animals.repeated.has(pair.animal)
     })
 
     prove every pair in equals {
@@ -201,7 +200,7 @@ fn clear_winners(pairs: [Pair], blanks: Set<Size>, least: Int, most: Size) -> Li
       counted_once_is_alone(pair, reached + equals, heads, animals)
     }
 
-    proof sweep_moves_down(agreement, pairs, blanks, reached, winners, equals, clear)
+    proof sweep_moves_down(agreement, pairs, reached, winners, equals, clear)
     spec reached = reached + equals
 
     taken_heads.extend(clear.map(pair => pair.head))
@@ -209,7 +208,7 @@ fn clear_winners(pairs: [Pair], blanks: Set<Size>, least: Int, most: Size) -> Li
     winners.extend(clear)
   }
 
-  proof full_sweep_finds_winners(least, pairs, blanks, reached, winners)
+  proof full_sweep_finds_winners(least, pairs, reached, winners)
   winners
 }
 

@@ -35,7 +35,9 @@ spec fn is_report(
   head: Head,
   report: Report,
 ) -> Bool {
-  format.shows_all_fits(report, head.passes, threshold) and report.is_sorted_out(truck)
+  format.accepts_all(head.passes, threshold)
+    and format.shows_all_fits(report, head.passes, threshold)
+    and report.is_sorted_out(truck)
 }
 
 proof fn same_report(
@@ -48,7 +50,7 @@ proof fn same_report(
   a: Report,
   b: Report,
 ) {
-  require have_same_passes(head, other_head),
+  require differ_in_blanks(head, other_head),
     every number: Int { truck.has(number) == other_truck.has(number) }
   require is_report(format, threshold, truck, head, a),
     is_report(format, threshold, other_truck, other_head, b)
@@ -75,12 +77,20 @@ proof fn shows_as_much(
   a: Report,
   b: Report,
 ) {
-  require have_same_passes(head, other_head),
+  require differ_in_blanks(head, other_head),
     every number: Int { truck.has(number) == other_truck.has(number) }
   require is_report(format, threshold, truck, head, a),
     is_report(format, threshold, other_truck, other_head, b)
   claim is_covered(a.on_consignment, b.on_consignment)
     and is_covered(a.outside_consignment, b.outside_consignment)
+
+  prove every reading in head.passes {
+    every number in 0..=format.max_number {
+      if eartag.is_blank(reading) { not format.fits_pass(number, reading, threshold) }
+    }
+  } by {
+    eartag.blank_fits_nobody(format, number, reading, threshold)
+  }
 
   prove every each: Candidate {
     if format.is_from_a_pass(each, head.passes, threshold) {
@@ -104,6 +114,17 @@ proof fn same_numbers(truck: [Int], other_truck: [Int], a: [Animal], b: [Animal]
   xs = a.map(each => each.number)
   ys = b.map(each => each.number)
   same_members_sorted(xs, ys, (x, y) => x < y)
+}
+
+proof fn same_animals(truck: [Int], reports: [Report], a: [Animal], b: [Animal]) {
+  require eartag.lists_each_once(a, truck), every animal in a { animal.follows_from(reports) }
+  require eartag.lists_each_once(b, truck), every animal in b { animal.follows_from(reports) }
+  claim a == b
+
+  same_numbers(truck, truck, a, b)
+  prove every at in 0..a.size { a[at] == b[at] } by {
+    same_members_sorted(a[at].heads, b[at].heads, (x, y) => x < y)
+  }
 }
 
 proof fn same_animal(
@@ -162,7 +183,6 @@ spec fn Side.mirrors(self, other: Side) -> Bool {
   are_inverse(@to, other.to)
     and @heads.size == other.heads.size == @to.size
     and @least_agreement == other.least_agreement
-    and (every n, head in @heads { head.is_worn_blank() == other.heads[@to[n]].is_worn_blank() })
     and (every pair: Pair {
       if @is_open(pair) { other.is_open(moved(pair, @to)) }
     })
@@ -262,4 +282,35 @@ proof fn same_strong_suggestions(
       if pair.agreement >= level { pair.is_closed_by(few) == pair.is_closed_by(many) }
     }
   }
+}
+
+// Heads that differ only in blank passes are in the same open pairs.
+proof fn blanks_suggest_nothing(
+  format: Format,
+  heads: [Head],
+  other_heads: [Head],
+  animals: [Animal],
+  least: Int,
+  a: [Pair],
+  b: [Pair],
+) {
+  require heads.size == other_heads.size
+  require every n, head in heads { differ_in_blanks(head, other_heads[n]) }
+  require eartag.are_apart_by_head(a), eartag.are_apart_by_head(b)
+  require every pair: Pair {
+    a.has(pair) == format.qualifies(pair, heads, animals, least, a)
+  }
+
+  require every pair: Pair {
+    b.has(pair) == format.qualifies(pair, other_heads, animals, least, b)
+  }
+
+  claim a == b
+
+  prove every pair: Pair {
+    format.is_open_pair(pair, heads, animals) == format.is_open_pair(pair, other_heads, animals)
+  }
+
+  same_strong_suggestions(least, format, heads, animals, least, least, a, b)
+  same_members_sorted(a, b, (x, y) => x.head < y.head)
 }

@@ -8,6 +8,12 @@ spec fn are_apart(pairs: [Pair]) -> Bool {
 
 spec fn has_no_repeats(pairs: [Pair]) -> Bool { pairs.all_distinct(pair => pair) }
 
+spec fn have_no_blanks(heads: [Head]) -> Bool {
+  every head in heads {
+    every reading in head.passes { not is_blank(reading) }
+  }
+}
+
 spec fn Format.is_strong_pair(
   self,
   pair: Pair,
@@ -22,24 +28,15 @@ spec fn Format.is_strong_pair(
     and @is_best_agreement(pair.agreement, pair.animal, heads[pair.head].passes)
 }
 
-spec fn wins(pair: Pair, pairs: [Pair], blanks: Set<Size>, winners: [Pair]) -> Bool {
-  pairs.has(pair)
-    and not blanks.has(pair.head)
-    and not pair.is_closed_by(winners)
-    and every rival in pairs {
-      if rival.is_rival_of(pair) { rival.is_closed_by(winners) }
-    }
+spec fn wins(pair: Pair, pairs: [Pair], winners: [Pair]) -> Bool {
+  pairs.has(pair) and not pair.is_closed_by(winners) and every rival in pairs {
+    if rival.is_rival_of(pair) { rival.is_closed_by(winners) }
+  }
 }
 
 // The sweep has done every agreement from `level` up. It reached the pairs that were still open,
 // and took those that had no rival among them.
-spec fn is_swept(
-  level: Int,
-  pairs: [Pair],
-  blanks: Set<Size>,
-  reached: [Pair],
-  winners: [Pair],
-) -> Bool {
+spec fn is_swept(level: Int, pairs: [Pair], reached: [Pair], winners: [Pair]) -> Bool {
   has_no_repeats(reached)
     and has_no_repeats(winners)
     and (every pair: Pair {
@@ -48,9 +45,7 @@ spec fn is_swept(
     })
     and every pair: Pair {
       winners.has(pair)
-        == (reached.has(pair)
-          and not blanks.has(pair.head)
-          and every rival in reached { not rival.is_rival_of(pair) })
+        == (reached.has(pair) and every rival in reached { not rival.is_rival_of(pair) })
     }
 }
 
@@ -82,13 +77,12 @@ proof fn counted_once_is_alone(pair: Pair, pairs: [Pair], heads: Tally, animals:
 proof fn sweep_moves_down(
   level: Int,
   pairs: [Pair],
-  blanks: Set<Size>,
   reached: [Pair],
   winners: [Pair],
   equals: [Pair],
   clear: [Pair],
 ) {
-  require is_swept(level + 1, pairs, blanks, reached, winners),
+  require is_swept(level + 1, pairs, reached, winners),
     has_no_repeats(equals),
     has_no_repeats(clear)
   require every pair: Pair {
@@ -97,22 +91,14 @@ proof fn sweep_moves_down(
   }
 
   require every pair: Pair {
-    clear.has(pair)
-      == (equals.has(pair) and is_alone(pair, reached + equals) and not blanks.has(pair.head))
+    clear.has(pair) == (equals.has(pair) and is_alone(pair, reached + equals))
   }
 
-  claim is_swept(level, pairs, blanks, reached + equals, winners + clear)
+  claim is_swept(level, pairs, reached + equals, winners + clear)
 }
 
-proof fn full_sweep_finds_winners(
-  level: Int,
-  pairs: [Pair],
-  blanks: Set<Size>,
-  reached: [Pair],
-  winners: [Pair],
-) {
-  require is_swept(level, pairs, blanks, reached, winners),
-    every pair in pairs { pair.agreement >= level }
-  claim every pair: Pair { winners.has(pair) == wins(pair, pairs, blanks, winners) }
+proof fn full_sweep_finds_winners(level: Int, pairs: [Pair], reached: [Pair], winners: [Pair]) {
+  require is_swept(level, pairs, reached, winners), every pair in pairs { pair.agreement >= level }
+  claim every pair: Pair { winners.has(pair) == wins(pair, pairs, winners) }
   claim are_apart(winners)
 }

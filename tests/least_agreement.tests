@@ -110,17 +110,21 @@ test "one right symbol is enough at 1, unless it's the only symbol that's read" 
 // A's tag has this symbol twice.
 const twice_in_a: u8 = 0xa7
 
-test "a blank head is still a rival, and takes no animal out of another head's way" {
+test "a blank head is no rival, and takes no animal out of another head's way" {
   blank = head([mixed([], rest: twice_in_a)])
   beaten = Format(64).call_roll([a, b], [blank, head([torn(a, 3)])], least_agreement: 1)
   expect suggested(beaten) == [(1, a, 3)]
 
-  // The first ties with the blank head for A. The second fits A and B in one place each.
-  other = head([each(torn(a, 2), pass(a, 1))])
-  expect Format(64).call_roll([a, b], [blank, other], least_agreement: 1).suggestions.is_empty()
+  // This agrees with A no better than the blank head does.
+  matched = Format(64).call_roll([a, b], [blank, head([torn(a, 2)])], least_agreement: 1)
+  expect suggested(matched) == [(1, a, 2)]
+
+  // This fits A and B in one place each.
+  tied = head([pass(a, 1)])
+  expect Format(64).call_roll([a, b], [blank, tied], least_agreement: 1).suggestions.is_empty()
 }
 
-test "a head is only blank if all of its passes are" {
+test "a head with a blank pass is suggested by its other passes alone" {
   heads = [head([mixed([], rest: twice_in_a), pass(a, 1)])]
-  expect suggested(Format(64).call_roll([a], heads, least_agreement: 1)) == [(0, a, 2)]
+  expect suggested(Format(64).call_roll([a], heads, least_agreement: 1)) == [(0, a, 1)]
 }

@@ -87,17 +87,18 @@ fn suggestions(
   var pairs = List<Pair>()
   for head, each in heads {
     if reports[head].verdict is :identified(number) and present.has(number) { continue }
+    passes = each.passes.filter(reading => not is_blank(reading))
+    if passes.is_empty() { continue }
     for open in animals {
       if open.standing == :present or open.number < 0 or open.number >= tags.size { continue }
-      agreement =
-        each.passes.map(reading => plain.agreement(tags[open.number], reading)).max() else 0
+      agreement = passes.map(reading => plain.agreement(tags[open.number], reading)).max() else 0
       pairs.push(Pair { head, animal: open.number, agreement })
     }
   }
 
   least = if least_agreement < 1 { 1 } else { least_agreement }
   var suggested = List<Pair>()
-  while pairs.find_where(pair => qualifies(pair, pairs, heads, least)) is some(at) {
+  while pairs.find_where(pair => qualifies(pair, pairs, least)) is some(at) {
     chosen = pairs.remove(at)
     pairs.retain(pair => pair.head != chosen.head and pair.animal != chosen.animal)
     suggested.push(chosen)
@@ -106,15 +107,11 @@ fn suggestions(
   suggested.sorted_by(pair => pair.head)
 }
 
-fn qualifies(pair: Pair, pairs: [Pair], heads: [Head], least: Int) -> Bool {
+fn qualifies(pair: Pair, pairs: [Pair], least: Int) -> Bool {
   rivals = pairs.filter(
     other => other != pair and (other.head == pair.head or other.animal == pair.animal)
   )
-  pair.agreement >= least
-    and rivals.all(rival => pair.agreement > rival.agreement)
-    and not is_worn_blank(heads[pair.head])
+  pair.agreement >= least and rivals.all(rival => pair.agreement > rival.agreement)
 }
 
-fn is_worn_blank(head: Head) -> Bool {
-  head.passes.all(reading => Set.of(reading.filter_map(symbol => symbol)).size <= 1)
-}
+fn is_blank(reading: [u8?]) -> Bool { Set.of(reading.filter_map(symbol => symbol)).size < 2 }
