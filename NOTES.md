@@ -20,7 +20,7 @@
 12. The least agreement changes nothing in a roll but its suggestions.
 13. Lowering the least agreement only adds suggestions. None that a higher one gives is lost or changed.
 14. A truck of 1,000 animals and 1,000 heads, with three passes of 64 symbols each, takes under a second
-    at any least agreement.
+    at any least agreement. That's promised only for optimized native builds.
 15. With no threshold stated, README.md's limit on stuck bits holds for every pass of a roll call, in
     each format whose default threshold is at least 2k − 1.
 16. Adding a blank pass to a head changes nothing in a roll, unless the call is then refused.

@@ -131,10 +131,11 @@ and too little of the head's own, the head is identified as the neighbor. The ro
 if another head is identified as that neighbor too, and doubt only if a candidate outside the consignment
 agrees at least as well. If two heads are each read as the other, the truck even balances.
 
-A truck of 1,000 animals and 1,000 heads, with three passes of 64 symbols each, takes about 20 ms if
-it balances, and 200 ms if no head is identified, even at a least agreement of 1 (bench/roll.stet). The
-time grows with the count of heads times the count of animals. At a low least agreement, so does the
-memory.
+A truck of 1,000 animals and 1,000 heads, with three passes of 64 symbols each, takes under a second at
+any least agreement. **That's promised only for optimized native builds,** and JavaScript or `--dev` can
+take several seconds. bench/roll.stet measures about 20 ms if the truck balances, and 200 to 400 ms if no
+head is identified. The time grows with the count of heads times the count of animals. At a low least
+agreement, so does the memory.
 
 ## Setting the least agreement
 
@@ -335,6 +336,6 @@ proved never to fail.
   tests that way, on whichever processor it finds.
 - That a reading takes milliseconds. test/importer.sh allows 3 ms for one in the slowest format. The
   times in the table are only measured.
-- That a roll call of 1,000 animals and 1,000 heads takes under a second. test/large_truck.sh tries
-  four trucks, at least agreements of 9, 1 and the two extremes.
+- That a roll call of 1,000 animals and 1,000 heads takes under a second, in an optimized native build.
+  test/large_truck.sh tries five trucks, at least agreements of 9, 1 and the two extremes.
 - That this page's roll calls print what's shown, in test/readme.sh.

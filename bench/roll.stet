@@ -38,6 +38,14 @@ fn crowded_head(herd: [Int], edit rng: Rng) -> Head {
   Head { passes }
 }
 
+// One pass is a stray's whole tag, one is a glimpse of the listed animal, and one is blank.
+fn doubtful_head(animal: Int) -> Head {
+  stray = Format(64).encode(animal + truck_size).map(symbol => some(symbol))
+  var glimpse = Format(64).encode(animal)[..16].map(symbol => some(symbol))
+  glimpse.grow_to(64, none)
+  Head { passes: [stray, glimpse, List<u8?>.filled(64, 2)] }
+}
+
 fn timed_roll(title: Str, consignment: [Int], heads: [Head], least_agreement: Int) -> Roll {
   // The machine may be busy, so the best try counts.
   var best = 1h, rolls = List<Roll>()
@@ -91,4 +99,9 @@ fn time_trucks(least: Int) {
   for _ in 0..truck_size / 2 { crowded.push(crowded_head(herd, edit rng)) }
   twins = timed_roll("every head ties with another", herd, crowded + crowded, least)
   if not twins.suggestions.is_empty() { panic("a tie should give no suggestion") }
+
+  strays = timed_roll("every head is doubtful", herd, herd.map(doubtful_head), least)
+  if strays.doubtful_heads.size != truck_size or strays.is_balanced {
+    panic("each head should be doubtful, and the truck shouldn't balance")
+  }
 }
