@@ -313,7 +313,6 @@ pub proof fn blank_passes_change_nothing(
       )
     }
 
-    prove roll.reports == other.reports
     same_animals(truck, roll.reports, roll.animals, other.animals)
     same_members_sorted(roll.doubtful_heads, other.doubtful_heads, (x, y) => x < y)
     blanks_suggest_nothing(
@@ -440,8 +439,6 @@ pub proof fn least_agreement_only_changes_suggestions(
 
   if format.call_roll(truck, heads, threshold, least) returns roll
       and format.call_roll(truck, heads, threshold, other_least) returns other {
-    prove roll.reports.size == heads.size
-    prove other.reports.size == heads.size
     prove every n in 0..heads.size { roll.reports[n] == other.reports[n] } by {
       same_report(
         format,
