@@ -198,7 +198,7 @@ A threshold below the lowest is refused.
 
 A roll call with no stated threshold reads no pass below the format's **floor**. That's the higher of 5
 and 2k − 1, or the default threshold if that's lower. So with 64 symbols it's 5 for numbers up to 999, and
-13 for 15 digits. A scrap with fewer right symbols identifies nobody, though it may be suggested. **The
+13 for 15 digits. A scrap with fewer symbols left identifies nobody, though it may be suggested. **The
 floor makes a wrong animal rarer without ruling one out,** above all on very short tags, where it can be
 as low as k + 1. It doesn't apply to a stated threshold, or to a call on a single reading.
 

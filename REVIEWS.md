@@ -96,3 +96,10 @@ build, and at what a caller can tamper with. Gaps 1 to 5 are still open, and wer
 8. **A stuck bit can still suggest a nearer number when the threshold is stated,** as README.md warns.
    Gap 1's first example, at a threshold of 25 and a least agreement of 8, is suggested as
    825030401764074 (8). Its own number is aboard too, and agrees in 4. At 9 there's no suggestion.
+
+## The owner's answers
+
+All eight gaps are settled, and README.md has today's rules. A roll call has a floor (1 and 6), lists its
+doubtful heads (2), and leaves blank passes out of suggestions (3). The second is promised only for
+optimized native builds (7). Chance suggestions and faulty readers stay as they are, with their warnings
+(4, 5 and 8).
