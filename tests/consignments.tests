@@ -1,4 +1,5 @@
 import eartag { Candidate, Format, Report, Shortlist }
+import ./helpers { blank, nobody, readable }
 
 const daisy = Candidate { number: 826_012_345_600_123, agreement: 39 }
 const clover = Candidate { number: 826_012_345_600_007, agreement: 25 }
@@ -10,7 +11,7 @@ fn daisy_or_clover() -> Shortlist {
 
   // The two tags have the same first symbol, which counts for both.
   symbols = format.encode(daisy.number)[..39] + format.encode(clover.number)[39..]
-  var reading = symbols.map(symbol => some(symbol))
+  var reading = readable(symbols)
   reading[63] = none
   format.shortlist(reading)
 }
@@ -44,14 +45,13 @@ test "candidates are shown when none is on the consignment" {
 }
 
 test "an unreadable tag isn't identified, even on a truck with one animal" {
-  shortlist = Format(64).shortlist(List<u8?>.filled(64, none))
-  expect shortlist.check([daisy.number])
-    == Report { verdict: :no_candidates, on_consignment: [], outside_consignment: [] }
+  shortlist = Format(64).shortlist(blank(none))
+  expect shortlist.check([daisy.number]) == nobody
 }
 
 test "an animal that's one symbol short doesn't stop its neighbor from being identified" {
   format = Format(64)
-  var reading = List<u8?>.filled(64, none)
+  var reading = blank(none)
   for at in 1..25 { reading[at] = format.encode(daisy.number)[at] }
   for at in 25..50 { reading[at] = format.encode(clover.number)[at] }
   expect format.shortlist(reading).check([daisy.number, clover.number]).verdict

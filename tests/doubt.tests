@@ -1,7 +1,7 @@
 // Heads that are identified, but fit a number outside the consignment as well or better.
 
 import eartag { Candidate, Format, Report }
-import ./trucks {
+import ./helpers {
   a, b, c, disputed, head, identified, mixed, pass, present, stray, suggested, torn,
 }
 

@@ -1,6 +1,7 @@
 import codec
 import eartag { Format }
 import random
+import ./helpers { readable }
 import ./plain
 
 // Tags stay in ears for years, so this must never change. It was worked out by another program.
@@ -24,7 +25,7 @@ test "a number outside the format is refused" {
 test "the default format takes every number of 15 digits, and none of 16" {
   format = Format(64)
   largest = 999_999_999_999_999
-  reading = format.encode(largest).map(symbol => some(symbol))
+  reading = readable(format.encode(largest))
   expect format.shortlist(reading).check([largest]).verdict == :identified(largest)
   expect format.encode(largest + 1) fails :number_out_of_range(most) and most == largest
 }
@@ -46,7 +47,7 @@ test "each byte of the largest number needs one more symbol" {
 }
 
 test "old tags can still be read under a larger maximum, until it needs another byte" {
-  reading = Format(64, max_number: 999).encode(533).map(symbol => some(symbol))
+  reading = readable(Format(64, max_number: 999).encode(533))
   expect Format(64, 65_535).shortlist(reading).check([533]).verdict == :identified(533)
   expect Format(64, 65_536).shortlist(reading).check([533]).verdict == :no_candidates
 }

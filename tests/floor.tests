@@ -1,15 +1,18 @@
 // With no threshold stated, a roll call reads no pass below the format's floor.
 
-import eartag { Candidate, Format, RefusedPass, Report }
+import eartag { Format, RefusedPass }
 import random
-import ./trucks { a, b, c, head, identified, nobody, pass, scrap, stray, suggested, torn, unseen }
+import ./helpers {
+  a, b, c, head, identified, nobody, not_on_consignment, pass, readable, scrap, stray, suggested,
+  torn, unseen,
+}
 
 test "three symbols with two bits misread aren't taken for a herdmate" {
   format = Format(64, 999)
   misread = scrap(format, [2, 23, 46])
   expect format.call_roll([532, 533], [head([misread])]).reports == [nobody]
 
-  whole = scrap(format, format.encode(533))
+  whole = readable(format.encode(533))
   expect format.call_roll([532, 533], [head([misread, whole])]).reports == [identified(533, 64)]
 }
 
@@ -42,14 +45,7 @@ test "a 15-digit number needs 13 symbols, and is only suggested by 12" {
 
 test "a stray isn't identified by a scrap of the listed animal" {
   roll = Format(64).call_roll([a], [head([pass(stray, 64), torn(a, 8)])])
-  expect roll.reports == [
-    Report {
-      verdict: :not_on_consignment,
-      on_consignment: [],
-      outside_consignment: [Candidate { number: stray, agreement: 64 }],
-    },
-  ]
-
+  expect roll.reports == [not_on_consignment(stray, 64)]
   expect roll.animals == [unseen(a)]
   expect roll.doubtful_heads.is_empty()
   expect not roll.is_balanced
@@ -63,7 +59,7 @@ test "a short tag's floor is its default threshold" {
   ]
 
   expect format.call_roll([4100, 4101], heads).reports == [identified(4100, 4), nobody]
-  expect Format(8).call_roll([a], [head([scrap(Format(8), Format(8).encode(a))])]).is_balanced
+  expect Format(8).call_roll([a], [head([readable(Format(8).encode(a))])]).is_balanced
 }
 
 test "the floor rises with the size of the numbers" {

@@ -1,5 +1,5 @@
 import eartag { Candidate, Format, RefusedPass, Report }
-import ./trucks { a, b, c, head, pass, stray }
+import ./helpers { a, b, c, head, nobody, pass, stray, torn }
 
 test "a head has the candidates of all its passes, each once and at its best" {
   passes = [pass(c, 40), pass(a, 26), pass(stray, 50), pass(a, 40), pass(b, 41), pass(a, 30)]
@@ -17,25 +17,24 @@ test "a head has the candidates of all its passes, each once and at its best" {
 }
 
 test "each pass has its own lowest threshold, unless one is stated" {
-  heads = [head([pass(a, 16, rest: none), pass(b, 24)])]
+  heads = [head([torn(a, 16), pass(b, 24)])]
   expect Format(64).call_roll([a, b], heads).reports[0].verdict == :identified(a)
   expect Format(64).call_roll([a, b], heads, 25).reports[0].verdict == :no_candidates
 }
 
 test "a candidate's agreement is from the passes that shortlisted it" {
-  heads = [head([pass(a, 16, rest: none), pass(a, 20)])]
+  heads = [head([torn(a, 16), pass(a, 20)])]
   expect Format(64).call_roll([a], heads).reports[0].on_consignment
     == [Candidate { number: a, agreement: 16 }]
 }
 
 test "a head with no passes has no candidates, at any threshold" {
   threshold: Int? = each(none, 25, 0, Int.min_value())
-  expect Format(64).call_roll([a], [head([])], threshold).reports
-    == [Report { verdict: :no_candidates, on_consignment: [], outside_consignment: [] }]
+  expect Format(64).call_roll([a], [head([])], threshold).reports == [nobody]
 }
 
 test "the first pass that's refused is named, whatever its reason" {
-  gappy = pass(a, 16, rest: none)
+  gappy = torn(a, 16)
   short = pass(a, 64)[..63]
   expect Format(64)
     .call_roll([a], [head([gappy]), head([gappy, pass(a, 64), short])], 12) fails RefusedPass {

@@ -1,13 +1,16 @@
 // Roll calls that state the least agreement for a suggestion.
 
-import eartag { Animal, Candidate, Format, RefusedPass, Roll }
-import ./trucks { a, b, c, head, mixed, pass, stray, suggested, torn }
+import eartag { Candidate, Format, RefusedPass, Roll }
+import ./helpers {
+  a, b, blank, c, disputed, head, mixed, nobody, pass, present, readable, runs, scrap, stray,
+  suggested, torn, unseen,
+}
 
 test "the least agreement takes the place of 9, and changes only the suggestions" {
   heads = [head([pass(a, 9)]), head([pass(b, 8)]), head([pass(c, 64)])]
   usual = Format(64).call_roll([a, b, c], heads)
   expect suggested(usual) == [(0, a, 9)]
-  expect usual.animals.map(animal => animal.standing) == [:unseen, :unseen, :present]
+  expect usual.animals == [unseen(a), unseen(b), present(c, 2)]
   expect not usual.is_balanced
   expect Format(64).call_roll([a, b, c], heads, least_agreement: 9) == usual
 
@@ -21,8 +24,8 @@ test "the least agreement takes the place of 9, and changes only the suggestions
 
 test "a short tag gets a suggestion at a lower least agreement" {
   format = Format(16, 99_999)
-  worn = (format.encode(4101)[..6] + List.filled(10, u8(0))).map(symbol => some(symbol))
-  heads = [head([worn]), head([format.encode(4100).map(symbol => some(symbol))])]
+  worn = readable(format.encode(4101)[..6] + List.filled(10, u8(0)))
+  heads = [head([worn]), head([readable(format.encode(4100))])]
   usual = format.call_roll([4100, 4101], heads)
   expect usual.reports[1].verdict == :identified(4100)
   expect usual.suggestions.is_empty()
@@ -36,8 +39,8 @@ test "torn tags are suggested, though they have no candidates" {
   expect suggested(at_4) == [(0, b, 5), (1, a, 4)]
   expect suggested(at_3) == [(0, b, 5), (1, a, 4), (2, c, 3)]
   for roll in [at_4, at_3] {
-    expect roll.reports.all(report => report.verdict == :no_candidates)
-    expect roll.animals.all(animal => animal.standing == :unseen)
+    expect roll.reports == [nobody, nobody, nobody]
+    expect roll.animals == [unseen(a), unseen(b), unseen(c)]
   }
 }
 
@@ -45,7 +48,7 @@ test "weak pairs tie, and clear the way for others, as strong ones do" {
   tied = [head([torn(a, 5)]), head([torn(a, 5)])]
   expect Format(64).call_roll([a, b], tied, least_agreement: 3).suggestions.is_empty()
 
-  heads = [head([torn(a, 6)]), head([mixed([(a, 4), (b, 2)], rest: none)])]
+  heads = [head([torn(a, 6)]), head([scrap(Format(64), runs([(a, 4), (b, 2)]))])]
   roll = Format(64).call_roll([a, b], heads, least_agreement: 3)
   expect suggested(roll) == [(0, a, 6), (1, b, 3)]
 }
@@ -61,10 +64,7 @@ test "a higher least agreement gives fewer suggestions, and none above the tag's
   }
 
   expect suggested(roll) == expected
-  expect roll.animals == [
-    Animal { number: a, standing: :unseen, heads: [] },
-    Animal { number: b, standing: :disputed, heads: [0, 1] },
-  ]
+  expect roll.animals == [unseen(a), disputed(b, [0, 1])]
 }
 
 test "a least agreement below 1 counts as 1" {
@@ -76,7 +76,7 @@ test "a least agreement below 1 counts as 1" {
 test "a least agreement can be stated with a threshold, which is refused as before" {
   heads = [head([torn(a, 16)])]
   roll = Format(64).call_roll([a], heads, threshold: 25, least_agreement: 16)
-  expect roll.reports[0].verdict == :no_candidates
+  expect roll.reports == [nobody]
   expect suggested(roll) == [(0, a, 16)]
   expect Format(64).call_roll([a], heads, 25, 17) == Roll { ..roll, suggestions: [] }
 
@@ -97,8 +97,8 @@ test "a low least agreement doesn't count more passes toward a candidate" {
 }
 
 test "a blank tag isn't suggested at 1, whichever symbol it reads" {
-  blank = mixed([], rest: u8(each(0..256)))
-  expect Format(64).call_roll([a], [head([blank])], least_agreement: 1).suggestions.is_empty()
+  reading = blank(u8(each(0..256)))
+  expect Format(64).call_roll([a], [head([reading])], least_agreement: 1).suggestions.is_empty()
 }
 
 test "one right symbol is enough at 1, unless it's the only symbol that's read" {
@@ -111,20 +111,20 @@ test "one right symbol is enough at 1, unless it's the only symbol that's read" 
 const twice_in_a: u8 = 0xa7
 
 test "a blank head is no rival, and takes no animal out of another head's way" {
-  blank = head([mixed([], rest: twice_in_a)])
-  beaten = Format(64).call_roll([a, b], [blank, head([torn(a, 3)])], least_agreement: 1)
+  blank_head = head([blank(twice_in_a)])
+  beaten = Format(64).call_roll([a, b], [blank_head, head([torn(a, 3)])], least_agreement: 1)
   expect suggested(beaten) == [(1, a, 3)]
 
   // This agrees with A no better than the blank head does.
-  matched = Format(64).call_roll([a, b], [blank, head([torn(a, 2)])], least_agreement: 1)
+  matched = Format(64).call_roll([a, b], [blank_head, head([torn(a, 2)])], least_agreement: 1)
   expect suggested(matched) == [(1, a, 2)]
 
   // This fits A and B in one place each.
   tied = head([pass(a, 1)])
-  expect Format(64).call_roll([a, b], [blank, tied], least_agreement: 1).suggestions.is_empty()
+  expect Format(64).call_roll([a, b], [blank_head, tied], least_agreement: 1).suggestions.is_empty()
 }
 
 test "a head with a blank pass is suggested by its other passes alone" {
-  heads = [head([mixed([], rest: twice_in_a), pass(a, 1)])]
+  heads = [head([blank(twice_in_a), pass(a, 1)])]
   expect suggested(Format(64).call_roll([a], heads, least_agreement: 1)) == [(0, a, 1)]
 }

@@ -3,8 +3,7 @@
 
 import eartag { Candidate, Format }
 import random
-
-fn readable(symbols: [u8]) -> List<u8?> { symbols.map(symbol => some(symbol)) }
+import ./helpers { readable }
 
 test "a stuck bit can give another animal's whole tag" {
   format = Format(64, max_number: 999)

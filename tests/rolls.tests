@@ -1,14 +1,13 @@
 // Whole trucks, as the owner described them.
 
-import eartag { Candidate, Format, Head, Pair, RefusedPass, Report }
-import ./trucks { a, b, c, disputed, head, identified, mixed, nobody, pass, present, stray, unseen }
+import eartag { Candidate, Format, Head, RefusedPass, Report }
+import ./helpers {
+  a, b, blank, c, disputed, head, identified, mixed, nobody, not_on_consignment, pass, present,
+  stray, suggested, torn, unseen,
+}
 
 fn three_worn_heads() -> List<Head> {
-  [
-    head([pass(b, 64)]),
-    head([pass(a, 10), pass(a, 30), pass(a, 26)]),
-    head([pass(c, 16, rest: none)]),
-  ]
+  [head([pass(b, 64)]), head([pass(a, 10), pass(a, 30), pass(a, 26)]), head([torn(c, 16)])]
 }
 
 test "a truck balances when its heads and its animals match one to one" {
@@ -23,7 +22,7 @@ test "a stated threshold applies to every pass" {
   roll = Format(64).call_roll([c, a, b, a], three_worn_heads(), threshold: 25)
   expect roll.reports == [identified(b, 64), identified(a, 30), nobody]
   expect roll.animals == [present(a, 1), present(b, 0), unseen(c)]
-  expect roll.suggestions == [Pair { head: 2, animal: c, agreement: 16 }]
+  expect suggested(roll) == [(2, c, 16)]
   expect not roll.is_balanced
 
   expect Format(64).call_roll([c, a, b, a], three_worn_heads(), threshold: 24) fails RefusedPass {
@@ -37,8 +36,7 @@ test "a crowded reader names one animal twice" {
   roll = Format(64).call_roll([a, b], [head([mixed([(a, 21), (b, 27)])]), head([pass(b, 64)])])
   expect roll.reports == [identified(b, 28), identified(b, 64)]
   expect roll.animals == [unseen(a), disputed(b, [0, 1])]
-  expect roll.suggestions
-    == [Pair { head: 0, animal: a, agreement: 21 }, Pair { head: 1, animal: b, agreement: 64 }]
+  expect suggested(roll) == [(0, a, 21), (1, b, 64)]
   expect not roll.is_balanced
 }
 
@@ -53,22 +51,16 @@ test "a head stays ambiguous, though one of its candidates is present as another
     identified(b, 64),
   ]
   expect roll.animals == [unseen(a), present(b, 1)]
-  expect roll.suggestions == [Pair { head: 0, animal: a, agreement: 30 }]
+  expect suggested(roll) == [(0, a, 30)]
   expect not roll.is_balanced
 }
 
 test "two tags are nearly gone, and one is a stray's" {
   roll = Format(64)
     .call_roll([a, b, c], [head([pass(a, 9)]), head([pass(b, 8)]), head([pass(stray, 64)])])
-  outsider = Report {
-    verdict: :not_on_consignment,
-    on_consignment: [],
-    outside_consignment: [Candidate { number: stray, agreement: 64 }],
-  }
-
-  expect roll.reports == [nobody, nobody, outsider]
+  expect roll.reports == [nobody, nobody, not_on_consignment(stray, 64)]
   expect roll.animals == [unseen(a), unseen(b), unseen(c)]
-  expect roll.suggestions == [Pair { head: 0, animal: a, agreement: 9 }]
+  expect suggested(roll) == [(0, a, 9)]
   expect not roll.is_balanced
 }
 
@@ -87,7 +79,7 @@ test "one head fits two animals equally" {
 }
 
 test "a lost tag, a blank one and a number that no tag has" {
-  roll = Format(64).call_roll([a, b, -5], [head([]), head([mixed([])])])
+  roll = Format(64).call_roll([a, b, -5], [head([]), head([blank(0)])])
   expect roll.reports == [nobody, nobody]
   expect roll.animals == [unseen(-5), unseen(a), unseen(b)]
   expect roll.suggestions.is_empty()

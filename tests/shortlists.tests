@@ -1,5 +1,6 @@
 import eartag { Candidate, Format, Shortlist }
 import random { Rng }
+import ./helpers { readable, torn }
 import ./plain
 
 const daisy = 826_012_345_600_123
@@ -7,8 +8,6 @@ const daisy = 826_012_345_600_123
 fn pairs(shortlist: Shortlist) -> List<(Int, Int)> {
   shortlist.candidates.map(candidate => (candidate.number, Int(candidate.agreement)))
 }
-
-fn readable(symbols: [u8]) -> List<u8?> { symbols.map(symbol => some(symbol)) }
 
 fn shuffled_positions(count: Size, edit rng: Rng) -> List<Int> {
   var positions = List<Int>.filled_by(count, at => at)
@@ -41,8 +40,7 @@ test "25 right symbols of 64 are enough, and 24 aren't" {
 
 test "unreadable symbols allow a lower threshold, if it's stated" {
   format = Format(64)
-  var reading = readable(format.encode(daisy))
-  for at in 16..64 { reading[at] = none }
+  reading = torn(daisy, 16)
   expect format.shortlist(reading).candidates.is_empty()
   expect format.lowest_threshold(reading) == 12
   expect pairs(format.shortlist(reading, threshold: 12)) == [(daisy, 16)]
