@@ -6,6 +6,7 @@ import eartag { Animal, Candidate, Format, Head, Report, Roll }
 pub const a = 826_012_345_600_101
 pub const b = 826_012_345_600_102
 pub const c = 826_012_345_600_103
+pub const daisy = 826_012_345_600_123
 pub const stray = 372_000_987_654_321
 
 // A reading of just these symbols, with no gaps.

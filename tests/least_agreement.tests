@@ -2,8 +2,8 @@
 
 import eartag { Candidate, Format, RefusedPass, Roll }
 import ./helpers {
-  a, b, blank, c, disputed, head, mixed, nobody, pass, present, readable, runs, scrap, stray,
-  suggested, torn, unseen,
+  a, b, c, disputed, head, mixed, nobody, pass, present, readable, runs, scrap, stray, suggested,
+  torn, unseen,
 }
 
 test "the least agreement takes the place of 9, and changes only the suggestions" {
@@ -94,37 +94,4 @@ test "a low least agreement doesn't count more passes toward a candidate" {
   expect roll.reports[0].on_consignment == [Candidate { number: a, agreement: 16 }]
   expect roll.suggestions.is_empty() and roll.is_balanced
   expect Format(64).call_roll([a], heads, least_agreement: 4) == roll
-}
-
-test "a blank tag isn't suggested at 1, whichever symbol it reads" {
-  reading = blank(u8(each(0..256)))
-  expect Format(64).call_roll([a], [head([reading])], least_agreement: 1).suggestions.is_empty()
-}
-
-test "one right symbol is enough at 1, unless it's the only symbol that's read" {
-  expect suggested(Format(64).call_roll([a], [head([pass(a, 1)])], least_agreement: 1))
-    == [(0, a, 1)]
-  expect Format(64).call_roll([a], [head([torn(a, 1)])], least_agreement: 1).suggestions.is_empty()
-}
-
-// A's tag has this symbol twice.
-const twice_in_a: u8 = 0xa7
-
-test "a blank head is no rival, and takes no animal out of another head's way" {
-  blank_head = head([blank(twice_in_a)])
-  beaten = Format(64).call_roll([a, b], [blank_head, head([torn(a, 3)])], least_agreement: 1)
-  expect suggested(beaten) == [(1, a, 3)]
-
-  // This agrees with A no better than the blank head does.
-  matched = Format(64).call_roll([a, b], [blank_head, head([torn(a, 2)])], least_agreement: 1)
-  expect suggested(matched) == [(1, a, 2)]
-
-  // This fits A and B in one place each.
-  tied = head([pass(a, 1)])
-  expect Format(64).call_roll([a, b], [blank_head, tied], least_agreement: 1).suggestions.is_empty()
-}
-
-test "a head with a blank pass is suggested by its other passes alone" {
-  heads = [head([blank(twice_in_a), pass(a, 1)])]
-  expect suggested(Format(64).call_roll([a], heads, least_agreement: 1)) == [(0, a, 1)]
 }

@@ -3,7 +3,7 @@
 
 import eartag { Candidate, Format }
 import random
-import ./helpers { readable }
+import ./helpers { daisy, head, nobody, readable, scrap }
 
 test "a stuck bit can give another animal's whole tag" {
   format = Format(64, max_number: 999)
@@ -44,4 +44,24 @@ test "on fewer symbols, a stuck bit can suggest a nearer number" {
   reading = readable(format.encode(791_592_530_581_993).map(symbol => symbol & 0x7f))
   expect format.shortlist(reading).candidates
     == [Candidate { number: 791_661_681_713_309, agreement: 8 }]
+}
+
+test "a stuck bit doesn't suggest a neighboring number" {
+  format = Format(64)
+  bit = u8(1) << each(0..8)
+  reading = readable(format.encode(daisy).map(symbol => symbol | bit))
+  numbers = format.shortlist(reading).candidates.map(candidate => candidate.number)
+  expect numbers.all(number => number == daisy or (number - daisy).abs() > 1_000_000_000_000)
+}
+
+test "a stuck bit on a torn tag isn't taken for a near number" {
+  (format, animal, near, symbols_left, bit) = each(
+    (Format(64), 826_012_345_600_513, 825_030_401_764_074, 9, u8(0x04)),
+    (Format(16, 99_999), 4995, 6152, 5, u8(0x80)),
+  )
+
+  reading = scrap(format, format.encode(animal)[..symbols_left].map(symbol => symbol & ~bit))
+  roll = format.call_roll([animal, near], [head([reading])])
+  expect roll.reports == [nobody]
+  expect roll.suggestions.is_empty()
 }

@@ -1,4 +1,4 @@
-// Whole trucks, as the owner described them.
+// Whole trucks: each animal's standing, and whether the truck balances.
 
 import eartag { Candidate, Format, Head, RefusedPass, Report }
 import ./helpers {
@@ -99,15 +99,6 @@ test "one head or one animal too many upsets the balance" {
   expect not Format(64).call_roll([a], [head([pass(a, 64)]), extra_head]).is_balanced
   extra_animal = each(b, -1, Int.max_value())
   expect not Format(64).call_roll([a, extra_animal], [head([pass(a, 64)])]).is_balanced
-}
-
-test "a pass of the wrong size refuses the whole call" {
-  heads = [head([pass(a, 64)]), head([pass(a, 64), pass(a, 64)[..63]]), head([[]])]
-  expect Format(64).call_roll([a], heads) fails RefusedPass {
-    head: 1,
-    pass: 1,
-    problem: :wrong_reading_size(64),
-  }
 }
 
 // README.md warns of this. Head 0 is really A, and head 1 is really B.

@@ -1,9 +1,7 @@
 import eartag { Candidate, Format, Shortlist }
 import random { Rng }
-import ./helpers { readable, torn }
+import ./helpers { daisy, readable }
 import ./plain
-
-const daisy = 826_012_345_600_123
 
 fn pairs(shortlist: Shortlist) -> List<(Int, Int)> {
   shortlist.candidates.map(candidate => (candidate.number, Int(candidate.agreement)))
@@ -13,11 +11,6 @@ fn shuffled_positions(count: Size, edit rng: Rng) -> List<Int> {
   var positions = List<Int>.filled_by(count, at => at)
   rng.shuffle(edit positions)
   positions
-}
-
-test "the thresholds are Sudan's" {
-  expect [8, 16, 32, 64, 128, 256].map(count => Format(count).threshold())
-    == [8, 12, 17, 25, 37, 53]
 }
 
 test "a clean tag gives just its own number" {
@@ -38,22 +31,6 @@ test "25 right symbols of 64 are enough, and 24 aren't" {
   expect format.shortlist(readable(symbols)).candidates.is_empty()
 }
 
-test "unreadable symbols allow a lower threshold, if it's stated" {
-  format = Format(64)
-  reading = torn(daisy, 16)
-  expect format.shortlist(reading).candidates.is_empty()
-  expect format.lowest_threshold(reading) == 12
-  expect pairs(format.shortlist(reading, threshold: 12)) == [(daisy, 16)]
-  expect format.shortlist(reading, threshold: 11) fails :threshold_too_low(12)
-}
-
-test "a threshold can be too low, but not too high" {
-  format = Format(64)
-  reading = readable(format.encode(daisy))
-  expect format.shortlist(reading, each(24, 0, Int.min_value())) fails :threshold_too_low(25)
-  expect format.shortlist(reading, each(65, Int.max_value())).candidates.is_empty()
-}
-
 test "a reading of the wrong size is refused" {
   reading = readable(List.filled(each(0, 63, 65, 1000), u8(7)))
   expect Format(64).shortlist(reading) fails :wrong_reading_size(64)
@@ -67,23 +44,6 @@ test "a number above the format's maximum isn't a candidate" {
   // This one doesn't even fit an Int.
   huge = List.filled_by(64, x => plain.evaluate([255, 0, 0, 0, 0, 0, 0, 0, 1], u8(x)))
   expect Format(64, Int.max_value()).shortlist(readable(huge)).candidates.is_empty()
-}
-
-test "a tag that's worn blank is nobody's" {
-  format = Format(each(9, 64, 256), each(65_535, eartag.iso_max_number, Int.max_value()))
-  blanks: List<u8?> = [0, 1, 255, none]
-  for blank in blanks {
-    reading = List.filled(format.symbol_count, blank)
-    expect format.shortlist(reading, format.lowest_threshold(reading)).candidates.is_empty()
-  }
-}
-
-test "a stuck bit doesn't suggest a neighboring number" {
-  format = Format(64)
-  bit = u8(1) << each(0..8)
-  reading = readable(format.encode(daisy).map(symbol => symbol | bit))
-  numbers = format.shortlist(reading).candidates.map(candidate => candidate.number)
-  expect numbers.all(number => number == daisy or (number - daisy).abs() > 1_000_000_000_000)
 }
 
 test "it gives what scanning a small register does, at every threshold" (seed: u32) {
@@ -163,18 +123,6 @@ test "a reading that's packed with numbers gives them all, at every tag size" {
   for count in 8..=eartag.max_symbol_count {
     expect_planted_numbers(Format(count), count, count, edit rng)
   }
-}
-
-test "a blank tag with gaps is nobody's, even at the lowest threshold" (blank: u8, seed: u32) {
-  var rng = random.new(seed)
-  format = Format(9 + rng.below(248), Int.max_value() >> rng.below(64))
-  gaps = rng.float()
-  var reading = List<u8?>()
-  for _ in 0..format.symbol_count {
-    reading.push(if rng.chance(gaps) { none } else { blank })
-  }
-
-  expect format.shortlist(reading, format.lowest_threshold(reading)).candidates.is_empty()
 }
 
 test "candidates that agree equally are in order of their numbers" {

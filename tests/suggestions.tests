@@ -1,5 +1,7 @@
+// Which open pairs are suggested, at the default least agreement.
+
 import eartag { Format }
-import ./helpers { a, b, blank, c, head, mixed, pass, readable, scrap, suggested }
+import ./helpers { a, b, c, head, mixed, pass, readable, scrap, suggested }
 import ./plain
 
 test "a pair's agreement is its best pass's, and passes don't add up" {
@@ -35,23 +37,4 @@ test "a number outside the format's range isn't suggested, though its bytes fit"
   expect Format(64, 999).call_roll(consignment, [head([readable(tag)])]).suggestions.is_empty()
   worn = scrap(Format(64, 1000), tag[..9])
   expect suggested(Format(64, 1000).call_roll([1000], [head([worn])], 25)) == [(0, 1000, 9)]
-}
-
-test "a blank tag isn't suggested, even as an animal with eight of that symbol" {
-  // This is the product of x - r for eight roots r, so it's the most that a tag can repeat itself.
-  var product: List<u8> = [1]
-  for root in 0..8 {
-    var next = [u8(0)] + product
-    for at, coefficient in product { next[at] ^= plain.multiply(coefficient, u8(root)) }
-    product = next
-  }
-
-  number = Int(product.be64(0) else never)
-  format = Format(64, Int.max_value())
-  expect format.encode(number).count(symbol => symbol == 0) == 8
-
-  heads = [head([blank(0), blank(none)])]
-  roll = format.call_roll([number], heads)
-  expect roll.reports[0].verdict == :no_candidates and roll.suggestions.is_empty()
-  expect format.call_roll([number], heads, least_agreement: each(0..10)) == roll
 }

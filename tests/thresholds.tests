@@ -1,10 +1,39 @@
-// With no threshold stated, a roll call reads no pass below the format's floor.
+// Which threshold applies: the default, a reading's own lowest, a stated one, or a roll call's
+// floor.
 
-import eartag { Format, RefusedPass }
+import eartag { Candidate, Format, RefusedPass }
 import random
 import ./helpers {
-  a, b, c, head, identified, nobody, not_on_consignment, pass, readable, scrap, stray, suggested,
-  torn, unseen,
+  a, b, c, daisy, head, identified, nobody, not_on_consignment, pass, readable, scrap, stray,
+  suggested, torn, unseen,
+}
+
+test "the thresholds are Sudan's" {
+  expect [8, 16, 32, 64, 128, 256].map(count => Format(count).threshold())
+    == [8, 12, 17, 25, 37, 53]
+}
+
+test "unreadable symbols allow a lower threshold, if it's stated" {
+  format = Format(64)
+  reading = torn(daisy, 16)
+  expect format.shortlist(reading).candidates.is_empty()
+  expect format.lowest_threshold(reading) == 12
+  expect format.shortlist(reading, threshold: 12).candidates
+    == [Candidate { number: daisy, agreement: 16 }]
+  expect format.shortlist(reading, threshold: 11) fails :threshold_too_low(12)
+}
+
+test "a threshold can be too low, but not too high" {
+  format = Format(64)
+  reading = readable(format.encode(daisy))
+  expect format.shortlist(reading, each(24, 0, Int.min_value())) fails :threshold_too_low(25)
+  expect format.shortlist(reading, each(65, Int.max_value())).candidates.is_empty()
+}
+
+test "each pass has its own lowest threshold, unless one is stated" {
+  heads = [head([torn(a, 16), pass(b, 24)])]
+  expect Format(64).call_roll([a, b], heads).reports[0].verdict == :identified(a)
+  expect Format(64).call_roll([a, b], heads, 25).reports[0].verdict == :no_candidates
 }
 
 test "three symbols with two bits misread aren't taken for a herdmate" {
@@ -22,18 +51,6 @@ test "a number up to 999 needs five symbols" {
   expect format.call_roll([532, 533], [head([scrap(format, tag[..4])])]).reports == [nobody]
   expect format.call_roll([532, 533], [head([scrap(format, tag[..5])])]).reports
     == [identified(533, 5)]
-}
-
-test "a stuck bit on a torn tag isn't taken for a near number" {
-  (format, animal, near, symbols_left, bit) = each(
-    (Format(64), 826_012_345_600_513, 825_030_401_764_074, 9, u8(0x04)),
-    (Format(16, 99_999), 4995, 6152, 5, u8(0x80)),
-  )
-
-  reading = scrap(format, format.encode(animal)[..symbols_left].map(symbol => symbol & ~bit))
-  roll = format.call_roll([animal, near], [head([reading])])
-  expect roll.reports == [nobody]
-  expect roll.suggestions.is_empty()
 }
 
 test "a 15-digit number needs 13 symbols, and is only suggested by 12" {
