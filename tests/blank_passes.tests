@@ -92,6 +92,12 @@ test "a pass with one stray symbol isn't blank" {
   expect suggested_at_1([head([reading])]) == [(0, a, 1)]
 }
 
+test "two blank passes are blank, though one pass with both of their symbols isn't" {
+  expect suggested_at_1([head([blank(2), blank(twice_in_a)])]).is_empty()
+  halves = blank(2)[..32] + blank(twice_in_a)[32..]
+  expect suggested_at_1([head([halves])]) == [(0, a, 1)]
+}
+
 test "one right symbol is enough at 1, unless it's the only symbol that's read" {
   expect suggested_at_1([head([pass(a, 1)])]) == [(0, a, 1)]
   expect suggested_at_1([head([torn(a, 1)])]).is_empty()

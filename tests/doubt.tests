@@ -2,7 +2,8 @@
 
 import eartag { Candidate, Format, Report }
 import ./helpers {
-  a, b, c, disputed, head, identified, mixed, pass, present, stray, suggested, torn,
+  a, b, c, disputed, head, identified, mixed, not_on_consignment, pass, present, stray, suggested,
+  torn, unseen,
 }
 
 fn with_stray(report: Report, agreement: Size) -> Report {
@@ -56,4 +57,39 @@ test "a head that isn't identified isn't doubtful" {
   roll = Format(64).call_roll([a, b], heads)
   expect roll.reports.map(report => report.verdict) == [:ambiguous, :not_on_consignment]
   expect roll.doubtful_heads.is_empty()
+}
+
+test "a head is doubtful once for its two strays, until its animal beats them both" {
+  other_stray = 372_000_987_654_000
+  (agreement, is_doubtful) = each((30, true), (41, false))
+  heads = [head([pass(a, agreement), pass(other_stray, 26), pass(stray, 40)])]
+  roll = Format(64).call_roll([a], heads)
+  strays: List<Candidate> = [
+    Candidate { number: stray, agreement: 40 },
+    Candidate { number: other_stray, agreement: 26 },
+  ]
+
+  expect roll.reports == [Report { ..identified(a, agreement), outside_consignment: strays }]
+  expect roll.doubtful_heads == if is_doubtful { [0] } else { [] }
+  expect roll.is_balanced == not is_doubtful
+}
+
+test "a stray casts doubt only if it's a candidate" {
+  missed = Format(64).call_roll([a], [head([pass(stray, 24), torn(a, 16)])])
+  expect missed.reports == [identified(a, 16)]
+  expect missed.doubtful_heads.is_empty()
+  expect missed.is_balanced
+
+  shown = Format(64).call_roll([a], [head([pass(stray, 25), torn(a, 16)])])
+  expect shown.reports == [with_stray(identified(a, 16), 25)]
+  expect shown.doubtful_heads == [0]
+  expect not shown.is_balanced
+}
+
+test "a glimpse below the stated threshold gives a suggestion, and no doubt" {
+  roll = Format(64).call_roll([a], [head([pass(stray, 64), torn(a, 16)])], threshold: 25)
+  expect roll.reports == [not_on_consignment(stray, 64)]
+  expect roll.doubtful_heads.is_empty()
+  expect roll.animals == [unseen(a)]
+  expect suggested(roll) == [(0, a, 16)]
 }

@@ -60,6 +60,15 @@ pub fn identified(number: Int, agreement: Size) -> Report {
   }
 }
 
+// The candidates are numbers and their agreements, and all are on the consignment.
+pub fn ambiguous(candidates: [(Int, Size)]) -> Report {
+  Report {
+    verdict: :ambiguous,
+    on_consignment: candidates.map(((number, agreement)) => Candidate { number, agreement }),
+    outside_consignment: [],
+  }
+}
+
 pub fn not_on_consignment(number: Int, agreement: Size) -> Report {
   Report {
     verdict: :not_on_consignment,

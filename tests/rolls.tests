@@ -1,9 +1,9 @@
 // Whole trucks: each animal's standing, and whether the truck balances.
 
-import eartag { Candidate, Format, Head, RefusedPass, Report }
+import eartag { Format, Head, RefusedPass }
 import ./helpers {
-  a, b, blank, c, disputed, head, identified, mixed, nobody, not_on_consignment, pass, present,
-  stray, suggested, torn, unseen,
+  a, ambiguous, b, blank, c, disputed, head, identified, mixed, nobody, not_on_consignment, pass,
+  present, stray, suggested, torn, unseen,
 }
 
 fn three_worn_heads() -> List<Head> {
@@ -42,14 +42,7 @@ test "a crowded reader names one animal twice" {
 
 test "a head stays ambiguous, though one of its candidates is present as another" {
   roll = Format(64).call_roll([a, b], [head([pass(a, 30), pass(b, 40)]), head([pass(b, 64)])])
-  both: List<Candidate> = [
-    Candidate { number: b, agreement: 40 },
-    Candidate { number: a, agreement: 30 },
-  ]
-  expect roll.reports == [
-    Report { verdict: :ambiguous, on_consignment: both, outside_consignment: [] },
-    identified(b, 64),
-  ]
+  expect roll.reports == [ambiguous([(b, 40), (a, 30)]), identified(b, 64)]
   expect roll.animals == [unseen(a), present(b, 1)]
   expect suggested(roll) == [(0, a, 30)]
   expect not roll.is_balanced
@@ -91,6 +84,20 @@ test "an empty truck balances" {
   expect roll.reports.is_empty() and roll.animals.is_empty()
   expect roll.suggestions.is_empty()
   expect roll.is_balanced
+}
+
+test "a head with an empty consignment doesn't balance" {
+  roll = Format(64).call_roll([], [head([pass(a, 64)])])
+  expect roll.reports == [not_on_consignment(a, 64)]
+  expect roll.doubtful_heads.is_empty()
+  expect roll.animals.is_empty()
+  expect not roll.is_balanced
+}
+
+test "a consignment with no heads is listed in order, and doesn't balance" {
+  roll = Format(64).call_roll([b, a, b], [])
+  expect roll.animals == [unseen(a), unseen(b)]
+  expect not roll.is_balanced
 }
 
 test "one head or one animal too many upsets the balance" {

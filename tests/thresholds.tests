@@ -4,8 +4,8 @@
 import eartag { Candidate, Format, RefusedPass }
 import random
 import ./helpers {
-  a, b, c, daisy, head, identified, nobody, not_on_consignment, pass, readable, scrap, stray,
-  suggested, torn, unseen,
+  a, ambiguous, b, c, daisy, head, identified, nobody, not_on_consignment, pass, present, readable,
+  scrap, stray, suggested, torn, unseen,
 }
 
 test "the thresholds are Sudan's" {
@@ -86,6 +86,49 @@ test "the floor rises with the size of the numbers" {
   tag = format.encode(animal)
   heads = [head([scrap(format, tag[..floor])]), head([scrap(format, tag[..floor - 1])])]
   expect format.call_roll([animal], heads).reports == [identified(animal, floor), nobody]
+}
+
+test "the largest numbers need 15 symbols on the longest tag, and are only suggested by 14" {
+  largest = Int.max_value()
+  format = Format(256, largest)
+  heads = [
+    head([scrap(format, format.encode(largest)[..15])]),
+    head([scrap(format, format.encode(0)[..14])]),
+  ]
+
+  roll = format.call_roll([largest, 0], heads)
+  expect roll.reports == [identified(largest, 15), nobody]
+  expect suggested(roll) == [(1, 0, 14)]
+}
+
+test "the floor can leave one candidate where a lower threshold gives two" {
+  heads = [head([torn(a, 12), torn(b, 13)])]
+  at_floor = Format(64).call_roll([a, b], heads)
+  expect at_floor.reports == [identified(b, 13)]
+  expect at_floor.animals == [unseen(a), present(b, 0)]
+  expect at_floor.suggestions.is_empty()
+
+  at_10 = Format(64).call_roll([a, b], heads, threshold: 10)
+  expect at_10.reports == [ambiguous([(b, 13), (a, 12)])]
+  expect at_10.animals == [unseen(a), unseen(b)]
+  expect suggested(at_10) == [(0, b, 13)]
+}
+
+// A's first 13 symbols, then some with every bit flipped, and the rest torn off.
+fn torn_with_flips(count: Size) -> List<u8?> {
+  tag = Format(64).encode(a)
+  scrap(Format(64), tag[..13] + tag[13..13 + count].map(symbol => ~symbol))
+}
+
+test "a pass's own lowest threshold applies once it's above the floor" {
+  at_floor = Format(64).call_roll([a], [head([torn_with_flips(7)])])
+  expect at_floor.reports == [identified(a, 13)]
+  expect at_floor.is_balanced
+
+  expect Format(64).lowest_threshold(torn_with_flips(8)) == 14
+  above = Format(64).call_roll([a], [head([torn_with_flips(8)])])
+  expect above.reports == [nobody]
+  expect suggested(above) == [(0, a, 13)]
 }
 
 test "a single reading has no floor" {
