@@ -105,6 +105,18 @@ spec fn fits_head(format: Format, number: Int, head: Head, threshold: Int?) -> B
   any reading in head.passes { format.fits_pass(number, reading, threshold) }
 }
 
+spec fn is_only_fit(
+  format: Format,
+  truck: [Int],
+  head: Head,
+  threshold: Int?,
+  animal: Int,
+) -> Bool {
+  truck.has(animal) and every number in truck {
+    fits_head(format, number, head, threshold) == (number == animal)
+  }
+}
+
 // A head is identified as an animal exactly when that's the only one on the truck which fits any of
 // its passes. The other heads make no difference.
 pub proof fn head_is_its_only_fit_aboard(
@@ -119,21 +131,7 @@ pub proof fn head_is_its_only_fit_aboard(
   require head < heads.size
   claim if format.call_roll(truck, heads, threshold, least_agreement) returns roll {
     (roll.reports[head].verdict == :identified(animal))
-      == (truck.has(animal) and every number in truck {
-        fits_head(format, number, heads[head], threshold) == (number == animal)
-      })
-  }
-}
-
-spec fn is_only_fit(
-  format: Format,
-  truck: [Int],
-  head: Head,
-  threshold: Int?,
-  animal: Int,
-) -> Bool {
-  truck.has(animal) and every number in truck {
-    fits_head(format, number, head, threshold) == (number == animal)
+      == is_only_fit(format, truck, heads[head], threshold, animal)
   }
 }
 
@@ -230,22 +228,6 @@ pub proof fn balance_is_one_to_one(
   }
 }
 
-// A truck never balances while a head fits a stray as well as its animal, or better.
-pub proof fn no_stray_balances_a_truck(
-  format: Format,
-  truck: [Int],
-  heads: [Head],
-  threshold: Int?,
-  least_agreement: Int,
-) {
-  claim if format.call_roll(truck, heads, threshold, least_agreement) returns roll
-      and roll.is_balanced {
-    every head in heads { beats_strays(format, truck, head, threshold) }
-  }
-
-  balance_is_one_to_one(format, truck, heads, threshold, least_agreement)
-}
-
 // A head whose passes are all worn blank has no candidates, and is in no suggestion.
 pub proof fn blank_head_is_nobody(
   format: Format,
@@ -322,11 +304,16 @@ pub proof fn blank_passes_change_nothing(
   }
 }
 
+spec fn are_inverse(to: [Size], back: [Size]) -> Bool {
+  to.size == back.size
+    and (every n in 0..to.size { to[n] < to.size and back[to[n]] == n })
+    and every n in 0..to.size { back[n] < to.size and to[back[n]] == n }
+}
+
 // The head at n is at to[n] among the others, with its passes in any order, and `back` undoes that.
 spec fn is_moved(heads: [Head], others: [Head], to: [Size], back: [Size]) -> Bool {
-  heads.size == others.size == to.size == back.size
-    and (every n in 0..to.size { to[n] < to.size and back[to[n]] == n })
-    and (every n in 0..to.size { back[n] < to.size and to[back[n]] == n })
+  heads.size == others.size == to.size
+    and are_inverse(to, back)
     and every n in 0..to.size { have_same_passes(heads[n], others[to[n]]) }
 }
 

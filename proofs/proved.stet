@@ -22,12 +22,6 @@ proof fn present_fits_one_head(
   }
 }
 
-spec fn are_inverse(to: [Size], back: [Size]) -> Bool {
-  to.size == back.size
-    and (every n in 0..to.size { to[n] < to.size and back[to[n]] == n })
-    and every n in 0..to.size { back[n] < to.size and to[back[n]] == n }
-}
-
 spec fn is_report(
   format: Format,
   threshold: Int?,
