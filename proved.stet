@@ -2,7 +2,7 @@
 
 part proofs/proved
 
-import ./eartag { Animal, Candidate, Format, Head, Pair, RefusedPass, Report }
+import ./eartag { Animal, Candidate, Format, Head, Pair, RefusedPass, Report, Roll }
 
 spec fn fits(format: Format, number: Int, reading: [u8?], threshold: Int) -> Bool {
   0 <= number <= format.max_number and format.true_agreement(number, reading) >= threshold
@@ -280,28 +280,7 @@ pub proof fn blank_passes_change_nothing(
     roll == other
   }
 
-  if format.call_roll(truck, heads, threshold, least_agreement) returns roll
-      and format.call_roll(truck, other_heads, threshold, least_agreement) returns other {
-    prove every n in 0..heads.size { roll.reports[n] == other.reports[n] } by {
-      same_report(
-        format,
-        threshold,
-        truck,
-        truck,
-        heads[n],
-        other_heads[n],
-        roll.reports[n],
-        other.reports[n],
-      )
-    }
-
-    same_animals(truck, roll.reports, roll.animals, other.animals)
-    same_members_sorted(roll.doubtful_heads, other.doubtful_heads, (x, y) => x < y)
-    blanks_suggest_nothing(
-      format, heads, other_heads, roll.animals, least_agreement, roll.suggestions,
-      other.suggestions,
-    )
-  }
+  same_roll_in_place(format, truck, heads, other_heads, threshold, least_agreement, least_agreement)
 }
 
 spec fn are_inverse(to: [Size], back: [Size]) -> Bool {
@@ -362,48 +341,8 @@ pub proof fn order_only_renumbers_heads(
 
   if format.call_roll(truck, heads, threshold, least_agreement) returns roll {
     other = format.call_roll(other_truck, other_heads, threshold, least_agreement)
-    prove every n in 0..heads.size { roll.reports[n] == other.reports[to[n]] } by {
-      same_report(
-        format,
-        threshold,
-        truck,
-        other_truck,
-        heads[n],
-        other_heads[to[n]],
-        roll.reports[n],
-        other.reports[to[n]],
-      )
-    }
-
-    same_numbers(truck, other_truck, roll.animals, other.animals)
-    prove every at in 0..roll.animals.size {
-      is_same_animal(roll.animals[at], other.animals[at], to)
-        and is_same_animal(other.animals[at], roll.animals[at], back)
-    } by {
-      same_animal(roll.animals[at], other.animals[at], roll.reports, other.reports, to, back)
-    }
-
-    open_pairs_move(format, heads, other_heads, roll.animals, other.animals, to, back)
-    open_pairs_move(format, other_heads, heads, other.animals, roll.animals, back, to)
-    same_suggestions(
-      0,
-      Side {
-        format,
-        heads,
-        animals: roll.animals,
-        least_agreement,
-        suggestions: roll.suggestions,
-        to,
-      },
-      Side {
-        format,
-        heads: other_heads,
-        animals: other.animals,
-        least_agreement,
-        suggestions: other.suggestions,
-        to: back,
-      },
-    )
+    side = Side { format, truck, heads, threshold, least_agreement, roll, to }
+    same_roll(side, Side { ..side, truck: other_truck, heads: other_heads, roll: other, to: back })
   }
 }
 
@@ -424,24 +363,7 @@ pub proof fn least_agreement_only_changes_suggestions(
       and roll.is_balanced == other.is_balanced
   }
 
-  if format.call_roll(truck, heads, threshold, least) returns roll
-      and format.call_roll(truck, heads, threshold, other_least) returns other {
-    prove every n in 0..heads.size { roll.reports[n] == other.reports[n] } by {
-      same_report(
-        format,
-        threshold,
-        truck,
-        truck,
-        heads[n],
-        heads[n],
-        roll.reports[n],
-        other.reports[n],
-      )
-    }
-
-    same_members_sorted(roll.doubtful_heads, other.doubtful_heads, (x, y) => x < y)
-    same_animals(truck, roll.reports, roll.animals, other.animals)
-  }
+  same_roll_in_place(format, truck, heads, heads, threshold, least, other_least)
 }
 
 pub proof fn least_agreement_changes_no_refusal(
@@ -474,13 +396,7 @@ pub proof fn lowering_only_adds_suggestions(
     }
   }
 
-  least_agreement_only_changes_suggestions(format, truck, heads, threshold, higher, lower)
-  if format.call_roll(truck, heads, threshold, higher) returns strict
-      and format.call_roll(truck, heads, threshold, lower) returns lenient {
-    same_strong_suggestions(
-      higher, format, heads, strict.animals, higher, lower, strict.suggestions, lenient.suggestions,
-    )
-  }
+  same_roll_in_place(format, truck, heads, heads, threshold, higher, lower)
 }
 
 // A roll call that states no least agreement suggests the pairs that qualify at 9.

@@ -22,74 +22,190 @@ proof fn present_fits_one_head(
   }
 }
 
-spec fn is_report(
+// One of two roll calls that are compared: its arguments, its roll, and where each of its heads is
+// in the other.
+spec data Side {
   format: Format,
-  threshold: Int?,
   truck: [Int],
-  head: Head,
-  report: Report,
-) -> Bool {
-  format.accepts_all(head.passes, threshold)
-    and format.shows_all_fits(report, head.passes, threshold)
-    and report.is_sorted_out(truck)
+  heads: [Head],
+  threshold: Int?,
+  least_agreement: Int,
+  roll: Roll,
+  to: [Size],
 }
 
-proof fn same_report(
+// The roll's lists are as call_roll claims.
+spec fn Side.is_called(self) -> Bool {
+  @roll.reports.size == @heads.size
+    and (every n, head in @heads {
+      @format.accepts_all(head.passes, @threshold)
+        and @format.shows_all_fits(@roll.reports[n], head.passes, @threshold)
+        and @roll.reports[n].is_sorted_out(@truck)
+    })
+    and eartag.lists_each_once(@roll.animals, @truck)
+    and (every animal in @roll.animals { animal.follows_from(@roll.reports) })
+    and eartag.lists_doubtful_heads(@roll.doubtful_heads, @roll.reports)
+    and @suggests_what_qualifies()
+}
+
+spec fn Side.suggests_what_qualifies(self) -> Bool {
+  every pair: Pair {
+    @roll.suggestions.has(pair)
+      == @format.qualifies(pair, @heads, @roll.animals, @least_agreement, @roll.suggestions)
+  }
+}
+
+// The two calls differ at most in order, in blank passes and in the least agreement.
+spec fn Side.is_like(self, other: Side) -> Bool {
+  identical(@format, other.format)
+    and @threshold == other.threshold
+    and (every number: Int { @truck.has(number) == other.truck.has(number) })
+    and @heads.size == other.heads.size == @to.size
+    and are_inverse(@to, other.to)
+    and every n, head in @heads { differ_in_blanks(head, other.heads[@to[n]]) }
+}
+
+spec fn Side.reports_move(self, other: Side) -> Bool {
+  @roll.reports.size == other.roll.reports.size == @to.size and every n, there in @to {
+    there < @to.size and @roll.reports[n] == other.roll.reports[there]
+  }
+}
+
+spec fn Side.animals_move(self, other: Side) -> Bool {
+  @roll.animals.size == other.roll.animals.size
+    and every at, animal in @roll.animals { is_same_animal(animal, other.roll.animals[at], @to) }
+}
+
+spec fn Side.suggestions_move(self, level: Int, other: Side) -> Bool {
+  every pair in @roll.suggestions {
+    if pair.agreement >= level { other.roll.suggestions.has(moved(pair, @to)) }
+  }
+}
+
+spec fn moved(pair: Pair, to: [Size]) -> Pair {
+  if pair.head < to.size { Pair { ..pair, head: to[pair.head] } } else { pair }
+}
+
+// Like calls give the same roll but for the heads' numbers, and for any suggestions that only meet
+// one of the two least agreements. Each law that compares two rolls is a case of this.
+proof fn same_roll(a: Side, b: Side) {
+  spec level = max(a.least_agreement, b.least_agreement)
+
+  require a.is_called(), b.is_called(), a.is_like(b)
+
+  claim a.reports_move(b) and a.animals_move(b)
+  claim a.suggestions_move(level, b) and b.suggestions_move(level, a)
+  claim a.roll.doubtful_heads.is_empty() == b.roll.doubtful_heads.is_empty()
+
+  prove b.is_like(a)
+  prove every n in 0..a.to.size { a.roll.reports[n] == b.roll.reports[a.to[n]] } by {
+    same_report(n, a, b)
+  }
+
+  if a.roll.doubtful_heads.first() is some(n) { prove b.roll.doubtful_heads.has(a.to[n]) }
+  if b.roll.doubtful_heads.first() is some(n) { prove a.roll.doubtful_heads.has(b.to[n]) }
+
+  same_numbers(a.truck, b.truck, a.roll.animals, b.roll.animals)
+  prove every at in 0..a.roll.animals.size {
+    is_same_animal(a.roll.animals[at], b.roll.animals[at], a.to)
+      and is_same_animal(b.roll.animals[at], a.roll.animals[at], b.to)
+  } by {
+    heads_of_animal_move(a.roll.animals[at], b.roll.animals[at], a, b)
+  }
+
+  open_pairs_move(a, b)
+  open_pairs_move(b, a)
+  same_suggestions(level, a, b)
+}
+
+// If no head has moved, then the rolls' lists are equal, since each is in order.
+proof fn same_roll_in_place(
   format: Format,
-  threshold: Int?,
   truck: [Int],
-  other_truck: [Int],
-  head: Head,
-  other_head: Head,
-  a: Report,
-  b: Report,
+  heads: [Head],
+  other_heads: [Head],
+  threshold: Int?,
+  least: Int,
+  other_least: Int,
 ) {
-  require differ_in_blanks(head, other_head),
-    every number: Int { truck.has(number) == other_truck.has(number) }
-  require is_report(format, threshold, truck, head, a),
-    is_report(format, threshold, other_truck, other_head, b)
-  claim a == b
+  require heads.size == other_heads.size
+  require every n, head in heads { differ_in_blanks(head, other_heads[n]) }
+
+  claim if format.call_roll(truck, heads, threshold, least) returns roll
+      and format.call_roll(truck, other_heads, threshold, other_least) returns other {
+    roll.reports == other.reports
+      and roll.animals == other.animals
+      and roll.doubtful_heads == other.doubtful_heads
+      and (least != other_least or roll.suggestions == other.suggestions)
+      and every pair: Pair {
+        if pair.agreement >= max(least, other_least) {
+          roll.suggestions.has(pair) == other.suggestions.has(pair)
+        }
+      }
+  }
+
+  if format.call_roll(truck, heads, threshold, least) returns roll
+      and format.call_roll(truck, other_heads, threshold, other_least) returns other {
+    to = unmoved(heads.size)
+    side = Side { format, truck, heads, threshold, least_agreement: least, roll, to }
+    same_roll(side, Side { ..side, heads: other_heads, least_agreement: other_least, roll: other })
+    prove roll.reports == other.reports
+    prove every pair: Pair { moved(pair, to) == pair }
+    prove every at, animal in roll.animals { animal == other.animals[at] } by {
+      same_members_sorted(animal.heads, other.animals[at].heads, (x, y) => x < y)
+    }
+
+    same_members_sorted(roll.doubtful_heads, other.doubtful_heads, (x, y) => x < y)
+    if least == other_least {
+      same_members_sorted(roll.suggestions, other.suggestions, (x, y) => x.head < y.head)
+    }
+  }
+}
+
+spec fn unmoved(count: Size) -> [Size] {
+  decreases count
+  claim result.size == count and every n in 0..count { result[n] == n }
+
+  if count == 0 { [] } else { unmoved(count - 1) + [count - 1] }
+}
+
+proof fn same_report(n: Int, a: Side, b: Side) {
+  require a.is_called(), b.is_called(), a.is_like(b), b.is_like(a), 0 <= n < a.to.size
+  claim a.roll.reports[n] == b.roll.reports[a.to[n]]
 
   // Each report shows whatever the other does.
-  shows_as_much(format, threshold, truck, other_truck, head, other_head, a, b)
-  shows_as_much(format, threshold, other_truck, truck, other_head, head, b, a)
-  same_candidates(a.on_consignment, b.on_consignment)
-  same_candidates(a.outside_consignment, b.outside_consignment)
+  shows_as_much(n, a, b)
+  shows_as_much(a.to[n], b, a)
+  (here, there) = (a.roll.reports[n], b.roll.reports[a.to[n]])
+  same_candidates(here.on_consignment, there.on_consignment)
+  same_candidates(here.outside_consignment, there.outside_consignment)
 }
 
 spec fn is_covered(a: [Candidate], b: [Candidate]) -> Bool {
   every each in a { eartag.shows_at_least(b, each.number, each.agreement) }
 }
 
-proof fn shows_as_much(
-  format: Format,
-  threshold: Int?,
-  truck: [Int],
-  other_truck: [Int],
-  head: Head,
-  other_head: Head,
-  a: Report,
-  b: Report,
-) {
-  require differ_in_blanks(head, other_head),
-    every number: Int { truck.has(number) == other_truck.has(number) }
-  require is_report(format, threshold, truck, head, a),
-    is_report(format, threshold, other_truck, other_head, b)
-  claim is_covered(a.on_consignment, b.on_consignment)
-    and is_covered(a.outside_consignment, b.outside_consignment)
+proof fn shows_as_much(n: Int, a: Side, b: Side) {
+  require a.is_called(), b.is_called(), a.is_like(b), 0 <= n < a.to.size
 
-  prove every reading in head.passes {
-    every number in 0..=format.max_number {
-      if eartag.is_blank(reading) { not format.fits_pass(number, reading, threshold) }
+  spec here = a.roll.reports[n]
+  spec there = b.roll.reports[a.to[n]]
+
+  claim is_covered(here.on_consignment, there.on_consignment)
+    and is_covered(here.outside_consignment, there.outside_consignment)
+
+  prove every reading in a.heads[n].passes {
+    every number in 0..=a.format.max_number {
+      if eartag.is_blank(reading) { not a.format.fits_pass(number, reading, a.threshold) }
     }
   } by {
-    eartag.blank_fits_nobody(format, number, reading, threshold)
+    eartag.blank_fits_nobody(a.format, number, reading, a.threshold)
   }
 
   prove every each: Candidate {
-    if format.is_from_a_pass(each, head.passes, threshold) {
-      eartag.shows_at_least(b.on_consignment, each.number, each.agreement)
-        or eartag.shows_at_least(b.outside_consignment, each.number, each.agreement)
+    if a.format.is_from_a_pass(each, a.heads[n].passes, a.threshold) {
+      eartag.shows_at_least(there.on_consignment, each.number, each.agreement)
+        or eartag.shows_at_least(there.outside_consignment, each.number, each.agreement)
     }
   }
 }
@@ -110,109 +226,62 @@ proof fn same_numbers(truck: [Int], other_truck: [Int], a: [Animal], b: [Animal]
   same_members_sorted(xs, ys, (x, y) => x < y)
 }
 
-proof fn same_animals(truck: [Int], reports: [Report], a: [Animal], b: [Animal]) {
-  require eartag.lists_each_once(a, truck), every animal in a { animal.follows_from(reports) }
-  require eartag.lists_each_once(b, truck), every animal in b { animal.follows_from(reports) }
-  claim a == b
+proof fn heads_of_animal_move(here: Animal, there: Animal, a: Side, b: Side) {
+  require are_inverse(a.to, b.to), a.reports_move(b), here.number == there.number
+  require here.follows_from(a.roll.reports), there.follows_from(b.roll.reports)
+  claim is_same_animal(here, there, a.to) and is_same_animal(there, here, b.to)
 
-  same_numbers(truck, truck, a, b)
-  prove every at in 0..a.size { a[at] == b[at] } by {
-    same_members_sorted(a[at].heads, b[at].heads, (x, y) => x < y)
+  prove every n in 0..a.to.size { there.heads.has(n) == here.heads.has(b.to[n]) }
+
+  if here.heads.size > 0 {
+    prove here.heads.has(here.heads[0]), there.heads.has(a.to[here.heads[0]])
+  }
+
+  if there.heads.size > 0 {
+    prove there.heads.has(there.heads[0]), here.heads.has(b.to[there.heads[0]])
   }
 }
 
-proof fn same_animal(
-  a: Animal,
-  b: Animal,
-  reports: [Report],
-  others: [Report],
-  to: [Size],
-  back: [Size],
-) {
-  require are_inverse(to, back), reports.size == others.size == to.size
-  require every n in 0..to.size { reports[n] == others[to[n]] }
-  require a.number == b.number, a.follows_from(reports), b.follows_from(others)
-  claim is_same_animal(a, b, to) and is_same_animal(b, a, back)
+spec fn Side.is_open(self, pair: Pair) -> Bool { @format.is_open_pair(pair, @heads, @roll.animals) }
 
-  prove every n in 0..to.size { b.heads.has(n) == a.heads.has(back[n]) }
-
-  if a.heads.size > 0 { prove a.heads.has(a.heads[0]), b.heads.has(to[a.heads[0]]) }
-
-  if b.heads.size > 0 { prove b.heads.has(b.heads[0]), a.heads.has(back[b.heads[0]]) }
-}
-
-spec fn moved(pair: Pair, to: [Size]) -> Pair {
-  if pair.head < to.size { Pair { ..pair, head: to[pair.head] } } else { pair }
-}
-
-proof fn open_pairs_move(
-  format: Format,
-  heads: [Head],
-  other_heads: [Head],
-  a: [Animal],
-  b: [Animal],
-  to: [Size],
-  back: [Size],
-) {
-  require is_moved(heads, other_heads, to, back), a.size == b.size
-  require every at in 0..a.size { is_same_animal(a[at], b[at], to) }
+proof fn open_pairs_move(a: Side, b: Side) {
+  require a.is_like(b), a.animals_move(b)
   claim every pair: Pair {
-    if format.is_open_pair(pair, heads, a) { format.is_open_pair(moved(pair, to), other_heads, b) }
+    if a.is_open(pair) { b.is_open(moved(pair, a.to)) }
   }
 }
 
-// One of two rolls, and where its heads are in the other.
-spec data Side {
-  format: Format,
-  heads: [Head],
-  animals: [Animal],
-  least_agreement: Int,
-  suggestions: [Pair],
-  to: [Size],
-}
-
-spec fn Side.is_open(self, pair: Pair) -> Bool { @format.is_open_pair(pair, @heads, @animals) }
-
+// All that the induction on suggestions needs to know of a side.
 spec fn Side.mirrors(self, other: Side) -> Bool {
   are_inverse(@to, other.to)
     and @heads.size == other.heads.size == @to.size
-    and @least_agreement == other.least_agreement
     and (every pair: Pair {
       if @is_open(pair) { other.is_open(moved(pair, @to)) }
     })
-    and every pair: Pair {
-      @suggestions.has(pair)
-        == @format.qualifies(pair, @heads, @animals, @least_agreement, @suggestions)
-    }
+    and @suggests_what_qualifies()
 }
 
-spec fn Side.agrees_from(self, level: Int, other: Side) -> Bool {
-  every pair in @suggestions {
-    if pair.agreement >= level { other.suggestions.has(moved(pair, @to)) }
-  }
-}
-
-// Whether a pair qualifies only depends on better suggestions, so the two agree from the top down.
+// Whether a pair qualifies only depends on better suggestions, so the two agree from the top down,
+// as far as both least agreements allow.
 proof fn same_suggestions(level: Int, a: Side, b: Side) {
-  spec top =
-    max(a.suggestions.sum(pair => pair.agreement), b.suggestions.sum(pair => pair.agreement))
+  spec top = (a.roll.suggestions + b.roll.suggestions).sum(pair => pair.agreement)
 
-  require a.mirrors(b), b.mirrors(a)
+  require a.mirrors(b), b.mirrors(a), level >= max(a.least_agreement, b.least_agreement)
   decreases max(top + 1 - level, 0)
 
-  claim a.agrees_from(level, b) and b.agrees_from(level, a)
+  claim a.suggestions_move(level, b) and b.suggestions_move(level, a)
 
   if level <= top {
     same_suggestions(level + 1, a, b)
-    prove every pair in a.suggestions {
-      if pair.agreement == level { b.suggestions.has(moved(pair, a.to)) }
+    prove every pair in a.roll.suggestions {
+      if pair.agreement == level { b.roll.suggestions.has(moved(pair, a.to)) }
     } by {
       suggestion_moves(pair, a, b)
     }
 
     // The same goes in the other direction.
-    prove every pair in b.suggestions {
-      if pair.agreement == level { a.suggestions.has(moved(pair, b.to)) }
+    prove every pair in b.roll.suggestions {
+      if pair.agreement == level { a.roll.suggestions.has(moved(pair, b.to)) }
     } by {
       suggestion_moves(pair, b, a)
     }
@@ -220,16 +289,17 @@ proof fn same_suggestions(level: Int, a: Side, b: Side) {
 }
 
 proof fn suggestion_moves(pair: Pair, a: Side, b: Side) {
-  require a.mirrors(b), b.mirrors(a), a.suggestions.has(pair)
-  require a.agrees_from(pair.agreement + 1, b), b.agrees_from(pair.agreement + 1, a)
-  claim b.suggestions.has(moved(pair, a.to))
+  require a.mirrors(b), b.mirrors(a)
+  require a.roll.suggestions.has(pair), pair.agreement >= b.least_agreement
+  require a.suggestions_move(pair.agreement + 1, b), b.suggestions_move(pair.agreement + 1, a)
+  claim b.roll.suggestions.has(moved(pair, a.to))
 
   there = moved(pair, a.to)
 
   // Whatever closed the pair there would have closed it here.
   closing_moves(there, b, a)
   prove every rival: Pair {
-    if b.is_open(rival) and rival.is_rival_of(there) { rival.is_closed_by(b.suggestions) }
+    if b.is_open(rival) and rival.is_rival_of(there) { rival.is_closed_by(b.roll.suggestions) }
   } by {
     here = moved(rival, b.to)
     closing_moves(here, a, b)
@@ -237,74 +307,8 @@ proof fn suggestion_moves(pair: Pair, a: Side, b: Side) {
 }
 
 proof fn closing_moves(pair: Pair, a: Side, b: Side) {
-  require a.agrees_from(pair.agreement + 1, b)
-  claim if pair.is_closed_by(a.suggestions) { moved(pair, a.to).is_closed_by(b.suggestions) }
-}
-
-// No pair depends on a weaker one, so two least agreements give the same pairs at any level that
-// meets both.
-proof fn same_strong_suggestions(
-  level: Int,
-  format: Format,
-  heads: [Head],
-  animals: [Animal],
-  higher: Int,
-  lower: Int,
-  few: [Pair],
-  many: [Pair],
-) {
-  spec top = max(few.sum(pair => pair.agreement), many.sum(pair => pair.agreement))
-
-  require lower <= higher <= level
-  require every pair: Pair {
-    few.has(pair) == format.qualifies(pair, heads, animals, higher, few)
+  require a.suggestions_move(pair.agreement + 1, b)
+  claim if pair.is_closed_by(a.roll.suggestions) {
+    moved(pair, a.to).is_closed_by(b.roll.suggestions)
   }
-
-  require every pair: Pair {
-    many.has(pair) == format.qualifies(pair, heads, animals, lower, many)
-  }
-
-  decreases max(top + 1 - level, 0)
-
-  claim every pair: Pair {
-    if pair.agreement >= level { few.has(pair) == many.has(pair) }
-  }
-
-  if level <= top {
-    same_strong_suggestions(level + 1, format, heads, animals, higher, lower, few, many)
-    prove every pair: Pair {
-      if pair.agreement >= level { pair.is_closed_by(few) == pair.is_closed_by(many) }
-    }
-  }
-}
-
-// Heads that differ only in blank passes are in the same open pairs.
-proof fn blanks_suggest_nothing(
-  format: Format,
-  heads: [Head],
-  other_heads: [Head],
-  animals: [Animal],
-  least: Int,
-  a: [Pair],
-  b: [Pair],
-) {
-  require heads.size == other_heads.size
-  require every n, head in heads { differ_in_blanks(head, other_heads[n]) }
-  require eartag.are_apart_by_head(a), eartag.are_apart_by_head(b)
-  require every pair: Pair {
-    a.has(pair) == format.qualifies(pair, heads, animals, least, a)
-  }
-
-  require every pair: Pair {
-    b.has(pair) == format.qualifies(pair, other_heads, animals, least, b)
-  }
-
-  claim a == b
-
-  prove every pair: Pair {
-    format.is_open_pair(pair, heads, animals) == format.is_open_pair(pair, other_heads, animals)
-  }
-
-  same_strong_suggestions(least, format, heads, animals, least, least, a, b)
-  same_members_sorted(a, b, (x, y) => x.head < y.head)
 }
