@@ -53,13 +53,7 @@ pub proof fn stuck_bit_suggests_no_neighbor(
     }
   }
 
-  prove every other in 0..=format.max_number {
-    if format.true_agreement(other, reading) >= 2 * k - 1 {
-      other == animal or (other - animal).abs() >= pow256(k - 1)
-    }
-  } by {
-    eartag.flips_favor_no_neighbor(format, animal, other, bit, reading)
-  }
+  flips_leave_neighbors_short(format, animal, bit, reading)
 }
 
 // With no threshold stated, that limit holds for every pass of a roll call. A candidate that's near
@@ -88,17 +82,7 @@ pub proof fn stuck_bit_gives_a_head_no_neighbor(
     }
   }
 
-  prove every reading in heads[head].passes {
-    every bit: u8 {
-      if format.has_only_flips(animal, bit, reading) {
-        not format.fits_pass(near.number, reading, none)
-      }
-    }
-  } by {
-    if format.fits_pass(near.number, reading, none) {
-      eartag.flips_favor_no_neighbor(format, animal, near.number, bit, reading)
-    }
-  }
+  flips_fit_no_neighbor(format, animal, near.number, heads[head])
 }
 
 spec fn fits_head(format: Format, number: Int, head: Head, threshold: Int?) -> Bool {
@@ -203,27 +187,9 @@ pub proof fn balance_is_one_to_one(
   }
 
   if format.call_roll(truck, heads, threshold, least_agreement) returns roll {
-    prove every head in 0..heads.size {
-      every animal: Int {
-        (roll.reports[head].verdict == :identified(animal))
-          == is_only_fit(format, truck, heads[head], threshold, animal)
-      }
-    } by {
-      head_is_its_only_fit_aboard(format, truck, heads, threshold, least_agreement, head, animal)
-    }
-
+    heads_follow_their_fits(format, truck, heads, threshold, least_agreement, roll)
     if every head in heads { fits_one_animal(format, truck, head, threshold) } {
-      prove every head in 0..heads.size {
-        roll.doubtful_heads.has(head) != beats_strays(format, truck, heads[head], threshold)
-      } by {
-        doubt_is_an_unbeaten_stray(format, truck, heads, threshold, least_agreement, head)
-      }
-
-      prove every animal in roll.animals {
-        (animal.standing == :present) == fits_one_head(format, animal.number, heads, threshold)
-      } by {
-        present_fits_one_head(format, animal, roll.reports, heads, threshold)
-      }
+      present_animals_fit_one_head(format, roll, heads, threshold)
     }
   }
 }
@@ -243,17 +209,7 @@ pub proof fn blank_head_is_nobody(
       and every pair in roll.suggestions { pair.head != head }
   }
 
-  if format.call_roll(truck, heads, threshold, least_agreement) returns roll {
-    prove every reading in heads[head].passes {
-      every number in 0..=format.max_number { not format.fits_pass(number, reading, threshold) }
-    } by {
-      eartag.blank_fits_nobody(format, number, reading, threshold)
-    }
-
-    prove every pair in roll.suggestions {
-      format.qualifies(pair, heads, roll.animals, least_agreement, roll.suggestions)
-    }
-  }
+  blank_passes_fit_nobody(format, heads[head], threshold)
 }
 
 // The two heads have the same passes, apart from blank ones.

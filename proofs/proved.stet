@@ -2,23 +2,93 @@
 
 part of proved
 
-proof fn present_fits_one_head(
+proof fn flips_leave_neighbors_short(format: Format, animal: Int, bit: u8, reading: [u8?]) {
+  spec k = eartag.byte_count(format.max_number)
+
+  require animal >= 0, format.has_only_flips(animal, bit, reading)
+
+  claim every other in 0..=format.max_number {
+    if format.true_agreement(other, reading) >= 2 * k - 1 {
+      other == animal or (other - animal).abs() >= pow256(k - 1)
+    }
+  } by {
+    eartag.flips_favor_no_neighbor(format, animal, other, bit, reading)
+  }
+}
+
+proof fn flips_fit_no_neighbor(format: Format, animal: Int, near: Int, head: Head) {
+  spec k = eartag.byte_count(format.max_number)
+
+  require format.threshold() >= 2 * k - 1, animal >= 0, 0 < (near - animal).abs() < pow256(k - 1)
+
+  claim every reading in head.passes {
+    every bit: u8 {
+      if format.has_only_flips(animal, bit, reading) { not format.fits_pass(near, reading, none) }
+    }
+  } by {
+    if format.fits_pass(near, reading, none) {
+      eartag.flips_favor_no_neighbor(format, animal, near, bit, reading)
+    }
+  }
+}
+
+proof fn blank_passes_fit_nobody(format: Format, head: Head, threshold: Int?) {
+  claim every reading in head.passes {
+    every number in 0..=format.max_number {
+      if eartag.is_blank(reading) and format.accepts(reading, threshold) {
+        not format.fits_pass(number, reading, threshold)
+      }
+    }
+  } by {
+    eartag.blank_fits_nobody(format, number, reading, threshold)
+  }
+}
+
+// The laws on one head's verdict and doubt, for all the heads at once.
+proof fn heads_follow_their_fits(
   format: Format,
-  animal: Animal,
-  reports: [Report],
+  truck: [Int],
   heads: [Head],
   threshold: Int?,
+  least: Int,
+  roll: Roll,
 ) {
-  require reports.size == heads.size, animal.follows_from(reports)
-  require every head in 0..heads.size {
-    animal.heads.has(head) == fits_head(format, animal.number, heads[head], threshold)
+  require format.call_roll(truck, heads, threshold, least) returns called and called == roll
+
+  claim every n in 0..heads.size {
+    every animal: Int {
+      (roll.reports[n].verdict == :identified(animal))
+        == is_only_fit(format, truck, heads[n], threshold, animal)
+    }
+  } by {
+    head_is_its_only_fit_aboard(format, truck, heads, threshold, least, n, animal)
   }
 
-  claim (animal.standing == :present) == fits_one_head(format, animal.number, heads, threshold)
+  claim every n in 0..heads.size {
+    if roll.reports[n].verdict is :identified(_) {
+      roll.doubtful_heads.has(n) != beats_strays(format, truck, heads[n], threshold)
+    }
+  } by {
+    doubt_is_an_unbeaten_stray(format, truck, heads, threshold, least, n)
+  }
+}
 
-  if animal.heads.size > 0 {
-    prove animal.heads.has(animal.heads[0]),
-      fits_head(format, animal.number, heads[animal.heads[0]], threshold)
+proof fn present_animals_fit_one_head(format: Format, roll: Roll, heads: [Head], threshold: Int?) {
+  require roll.reports.size == heads.size
+  require every animal in roll.animals { animal.follows_from(roll.reports) }
+  require every animal in roll.animals {
+    every n, head in heads {
+      animal.heads.has(n) == fits_head(format, animal.number, head, threshold)
+    }
+  }
+
+  claim every animal in roll.animals {
+    (animal.standing == :present) == fits_one_head(format, animal.number, heads, threshold)
+  } by {
+    if animal.heads.size > 0 {
+      prove animal.heads.has(animal.heads[0]),
+        fits_head(format, animal.number, heads[animal.heads[0]], threshold)
+    }
   }
 }
 
@@ -194,14 +264,7 @@ proof fn shows_as_much(n: Int, a: Side, b: Side) {
   claim is_covered(here.on_consignment, there.on_consignment)
     and is_covered(here.outside_consignment, there.outside_consignment)
 
-  prove every reading in a.heads[n].passes {
-    every number in 0..=a.format.max_number {
-      if eartag.is_blank(reading) { not a.format.fits_pass(number, reading, a.threshold) }
-    }
-  } by {
-    eartag.blank_fits_nobody(a.format, number, reading, a.threshold)
-  }
-
+  blank_passes_fit_nobody(a.format, a.heads[n], a.threshold)
   prove every each: Candidate {
     if a.format.is_from_a_pass(each, a.heads[n].passes, a.threshold) {
       eartag.shows_at_least(there.on_consignment, each.number, each.agreement)
