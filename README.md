@@ -248,7 +248,8 @@ They're proved of the real code, down to its field arithmetic, and `stet prove -
   that the formula above gives.
 - The best agreement comes first, and then the lowest number.
 - A tag that isn't worn gives its own number and no other, at the default threshold.
-- If all the readable symbols are the same, the shortlist is empty, and no number agrees in 9 places.
+- If all the readable symbols are the same, the shortlist is empty, and no number agrees in more
+  than k places.
 - If the only damage is gaps and one stuck bit, and the threshold is at least 2k − 1, then any other
   candidate is at least 256ᵏ⁻¹ away from the animal's number. For 15-digit numbers, that's a threshold
   of 13 and a distance of 281 trillion. The animal's own number may still miss the threshold.

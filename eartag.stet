@@ -178,9 +178,9 @@ pub fn Format.shortlist(self, reading: [u8?], threshold: Int? = none) -> Shortli
   // A tag that's worn blank isn't taken for any animal.
   claim if succeeds and is_blank(reading) { result.candidates.is_empty() }
 
-  stated = threshold else @threshold()
+  needed = threshold else @threshold()
   lowest = @lowest_threshold(reading)
-  if stated < lowest { fail :threshold_too_low(lowest) }
+  if needed < lowest { fail :threshold_too_low(lowest) }
 
   numbers = @possible_numbers(reading)
   var candidates = List<Candidate>()
@@ -191,7 +191,7 @@ pub fn Format.shortlist(self, reading: [u8?], threshold: Int? = none) -> Shortli
 
     invariant if is_blank(reading) { candidates.is_empty() }
     invariant every earlier in numbers[..at] {
-      if earlier <= @max_number and @true_agreement(earlier, reading) >= stated {
+      if earlier <= @max_number and @true_agreement(earlier, reading) >= needed {
         candidates.any(candidate => candidate.number == earlier)
       }
     }
@@ -200,11 +200,11 @@ pub fn Format.shortlist(self, reading: [u8?], threshold: Int? = none) -> Shortli
     candidate = Candidate { number: Int(number), agreement: agreement(@symbols(number), reading) }
     prove candidate.agreement == @true_agreement(candidate.number, reading)
     proof if is_blank(reading) { blank_agrees_little(self, candidate.number, reading) }
-    if candidate.agreement >= stated { candidates.push(candidate) }
+    if candidate.agreement >= needed { candidates.push(candidate) }
   }
 
   sort_best_first(edit candidates)
-  Shortlist { threshold: stated, candidates }
+  Shortlist { threshold: needed, candidates }
 }
 
 fn sort_best_first(edit candidates: [Candidate]) {

@@ -34,8 +34,9 @@ pub proof fn clean_tag_reads_back(format: Format, animal: Int, reading: [u8?]) {
   }
 }
 
-// One stuck bit can suggest another number, but not a near one, unless the threshold is very low.
-pub proof fn stuck_bit_suggests_no_neighbor(
+// One stuck bit can make another number a candidate, but not a near one, unless the threshold is
+// below 2k - 1. That isn't true of suggestions.
+pub proof fn stuck_bit_shortlists_no_neighbor(
   format: Format,
   animal: Int,
   bit: u8,
@@ -194,6 +195,14 @@ pub proof fn balance_is_one_to_one(
   }
 }
 
+// A blank pass agrees with any animal in at most k places.
+pub proof fn blank_pass_agrees_in_at_most_k(format: Format, animal: Int, reading: [u8?]) {
+  require animal >= 0, reading.size == format.symbol_count, eartag.is_blank(reading)
+  claim format.true_agreement(animal, reading) <= eartag.byte_count(format.max_number)
+
+  eartag.blank_agrees_little(format, animal, reading)
+}
+
 // A head whose passes are all worn blank has no candidates, and is in no suggestion.
 pub proof fn blank_head_is_nobody(
   format: Format,
@@ -322,6 +331,7 @@ pub proof fn least_agreement_only_changes_suggestions(
   same_roll_in_place(format, truck, heads, heads, threshold, least, other_least)
 }
 
+// Nor does it change which pass is refused, or why.
 pub proof fn least_agreement_changes_no_refusal(
   format: Format,
   truck: [Int],
@@ -367,14 +377,6 @@ pub proof fn least_agreement_is_9_by_default(
       roll.suggestions.has(pair) == format.qualifies(pair, heads, roll.animals, 9, roll.suggestions)
     }
   }
-}
-
-// A blank pass never agrees with an animal in 9 places.
-pub proof fn blank_pass_falls_short_of_9(format: Format, animal: Int, reading: [u8?]) {
-  require animal >= 0, reading.size == format.symbol_count, eartag.is_blank(reading)
-  claim format.true_agreement(animal, reading) < 9
-
-  eartag.blank_fits_nobody(format, animal, reading, none)
 }
 
 // However low the least agreement is, the clerk is never sent to a head that shows nothing of the

@@ -124,7 +124,7 @@ fn best_agreement(tag: [u8], passes: [List<u8?>]) -> Size {
   best
 }
 
-// A blank pass shows nothing of any animal, though it can agree with one in up to 8 places.
+// A blank pass shows nothing of any animal, though it can agree with one in up to k places.
 fn Head.without_blanks(self) -> Head {
   claim every reading in result.passes { @passes.has(reading) and not is_blank(reading) }
   claim every reading in @passes { is_blank(reading) or result.passes.has(reading) }

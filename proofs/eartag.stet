@@ -19,9 +19,9 @@ spec fn Format.matches(self, number: Int, reading: [u8?]) -> [Bool] {
 
 // Adding the blank's symbol to a tag's polynomial gives it a root wherever the two agree. It still
 // has its leading 1, so there are at most k of those.
-proof fn blank_agrees_little(format: Format, number: Int, reading: [u8?]) {
+internal proof fn blank_agrees_little(format: Format, number: Int, reading: [u8?]) {
   require number >= 0, reading.size <= max_symbol_count, is_blank(reading)
-  claim format.true_agreement(number, reading) <= format.number_bytes
+  claim format.true_agreement(number, reading) <= byte_count(format.max_number)
 
   if format.true_agreement(number, reading) > format.number_bytes {
     if reading.first_where(symbol => symbol is not none) is some(some(blank)) {

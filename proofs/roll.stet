@@ -15,10 +15,10 @@ spec fn Format.has_all_fits(
   }
 }
 
+// A blank pass agrees in at most k places, and every threshold is above k.
 internal proof fn blank_fits_nobody(format: Format, number: Int, reading: [u8?], threshold: Int?) {
   require number >= 0, is_blank(reading), format.accepts(reading, threshold)
-  claim format.true_agreement(number, reading) < 9
-    and not format.fits_pass(number, reading, threshold)
+  claim not format.fits_pass(number, reading, threshold)
 
   blank_agrees_little(format, number, reading)
 }

@@ -73,7 +73,7 @@ test "a least agreement below 1 counts as 1" {
   expect suggested(roll) == [(0, a, 2)]
 }
 
-test "a least agreement can be stated with a threshold, which is refused as before" {
+test "a least agreement can be stated with a threshold, which is still refused if it's too low" {
   heads = [head([torn(a, 16)])]
   roll = Format(64).call_roll([a], heads, threshold: 25, least_agreement: 16)
   expect roll.reports == [nobody]

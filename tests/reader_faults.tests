@@ -25,7 +25,7 @@ test "a reading that slips by one position can fit another animal" {
   expect format.shortlist(reading).check([2, 770]).verdict == :identified(770)
 }
 
-test "on 18 symbols or more, a stuck bit suggests only a far number" (seed: u32) {
+test "on 18 symbols or more, a stuck bit shortlists only a far number" (seed: u32) {
   var rng = random.new(seed)
   format = Format(18 + rng.below(239))
   animal = rng.below(format.max_number + 1)
@@ -37,7 +37,7 @@ test "on 18 symbols or more, a stuck bit suggests only a far number" (seed: u32)
   }
 }
 
-test "on fewer symbols, a stuck bit can suggest a nearer number" {
+test "on fewer symbols, a stuck bit can shortlist a nearer number" {
   expect Format(17).threshold() == 12 and Format(18).threshold() == 13
 
   format = Format(9)
@@ -46,7 +46,7 @@ test "on fewer symbols, a stuck bit can suggest a nearer number" {
     == [Candidate { number: 791_661_681_713_309, agreement: 8 }]
 }
 
-test "a stuck bit doesn't suggest a neighboring number" {
+test "a stuck bit doesn't shortlist a neighboring number" {
   format = Format(64)
   bit = u8(1) << each(0..8)
   reading = readable(format.encode(daisy).map(symbol => symbol | bit))

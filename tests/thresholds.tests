@@ -30,7 +30,7 @@ test "a threshold can be too low, but not too high" {
   expect format.shortlist(reading, each(65, Int.max_value())).candidates.is_empty()
 }
 
-test "each pass has its own lowest threshold, unless one is stated" {
+test "with no threshold stated, each pass needs the higher of its own lowest and the floor" {
   heads = [head([torn(a, 16), pass(b, 24)])]
   expect Format(64).call_roll([a, b], heads).reports[0].verdict == :identified(a)
   expect Format(64).call_roll([a, b], heads, 25).reports[0].verdict == :no_candidates
