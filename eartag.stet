@@ -8,7 +8,8 @@ pub module
 // No reading, threshold, consignment or list of heads may stop the caller's program.
 must not panic
 
-part consignment, definitions, roll, suggestions, proofs/eartag, proofs/roll, proofs/suggestions
+part consignment, definitions, roll, suggestions, thresholds
+part proofs/eartag, proofs/roll, proofs/suggestions
 
 import ./algebra/bivariate
 import ./algebra/field
@@ -109,38 +110,6 @@ pub fn Format.encode(self, number: Int) -> List<u8> fails Problem {
   @symbols(u64(number))
 }
 
-// The agreement that a shortlist asks for by default. It's high enough for any reading.
-pub fn Format.threshold(self) -> Size {
-  claim terminates
-  claim every stated: Int { @is_high_enough(stated, @symbol_count) == (stated >= result) }
-
-  // A tag that isn't worn at all meets it.
-  claim result <= @symbol_count
-
-  @threshold_for(@symbol_count)
-}
-
-// The lowest threshold that can be stated for a reading. It falls as more symbols are unreadable.
-pub fn Format.lowest_threshold(self, reading: [u8?]) -> Size fails Problem {
-  claim terminates
-  claim if reading.size == @symbol_count {
-    succeeds
-  } else {
-    fails :wrong_reading_size(expected) and expected == @symbol_count
-  }
-
-  claim if succeeds {
-    every stated: Int {
-      @is_high_enough(stated, readable_count(reading)) == (stated >= result)
-    }
-  }
-
-  claim if succeeds { result <= @threshold() }
-
-  if reading.size != @symbol_count { fail :wrong_reading_size(@symbol_count) }
-  @threshold_for(reading.count(symbol => symbol is not none))
-}
-
 // Lists every number whose tag agrees with the reading in at least threshold places, and no other.
 // The reading has an entry for each position, which is none if that symbol couldn't be read.
 pub fn Format.shortlist(self, reading: [u8?], threshold: Int? = none) -> Shortlist fails Problem {
@@ -178,10 +147,7 @@ pub fn Format.shortlist(self, reading: [u8?], threshold: Int? = none) -> Shortli
   // A tag that's worn blank isn't taken for any animal.
   claim if succeeds and is_blank(reading) { result.candidates.is_empty() }
 
-  needed = threshold else @threshold()
-  lowest = @lowest_threshold(reading)
-  if needed < lowest { fail :threshold_too_low(lowest) }
-
+  needed = @shortlist_threshold(reading, threshold)
   numbers = @possible_numbers(reading)
   var candidates = List<Candidate>()
   for at, number in numbers {
@@ -212,25 +178,6 @@ fn sort_best_first(edit candidates: [Candidate]) {
   claim is_permutation(candidates, old candidates) and are_best_first(candidates)
 
   candidates.sort_by(candidate => (-candidate.agreement, candidate.number))
-}
-
-// If f agrees with the reading at more points than the degree bound, then Q(x, f(x)) has more roots
-// than its degree. So it's zero, and f is found. The threshold is also kept above the number's
-// size, since that many symbols fit some number whatever they are.
-fn Format.threshold_for(self, readable: Size) -> Size {
-  require readable <= @symbol_count
-  claim every stated: Int { @is_high_enough(stated, readable) == (stated >= result) }
-  claim @number_bytes < result <= @symbol_count
-
-  bound = interpolation.degree_bound(readable, @number_bytes - 1)
-  prove every degree: Int {
-    (interpolation.term_count(degree, @number_bytes - 1) > readable) == (degree >= bound)
-  } by {
-    interpolation.terms_grow(degree, bound - 1, @number_bytes - 1)
-    interpolation.terms_grow(bound, degree, @number_bytes - 1)
-  }
-
-  max(bound, @number_bytes) + 1
 }
 
 // Sudan's algorithm. Returns every number that meets the lowest threshold, and perhaps a few

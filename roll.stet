@@ -29,8 +29,9 @@ pub RefusedPass is Shown {
 }
 
 // The heads are in unloading order. Without a threshold, each pass is shortlisted at the higher of
-// its own lowest and the format's floor, which README.md gives. A suggestion needs least_agreement,
-// which counts as 1 if it's lower.
+// its own lowest and the format's floor. The floor is the higher of 5 and 2k - 1, for numbers of k
+// bytes, or the default threshold if that's lower. A suggestion needs least_agreement, which counts
+// as 1 if it's lower.
 pub fn Format.call_roll(
   self,
   consignment: [Int],
@@ -114,7 +115,7 @@ fn Format.head_candidates(self, head: Size, passes: [List<u8?>], threshold: Int?
   for pass, reading in passes {
     invariant every earlier in passes[..pass] { @has_all_fits(candidates, earlier, threshold) }
 
-    shortlist = @shortlist(reading, threshold else @pass_threshold(reading)) catch problem {
+    shortlist = @shortlist(reading, @pass_threshold(reading, threshold)) catch problem {
       fail RefusedPass { head, pass, problem }
     }
 
@@ -124,14 +125,6 @@ fn Format.head_candidates(self, head: Size, passes: [List<u8?>], threshold: Int?
 
   sort_best_first(edit candidates)
   candidates
-}
-
-// A scrap's own lowest threshold leaves just one symbol to check the rest, so a little damage can
-// make it another animal's. The floor asks for 5, and for the 2k - 1 that the limit on stuck bits
-// needs, but never for more than a whole tag has to meet.
-fn Format.pass_threshold(self, reading: [u8?]) -> Size fails Problem {
-  floor = min(max(5, 2 * @number_bytes - 1), @threshold())
-  max(floor, @lowest_threshold(reading))
 }
 
 fn keep_best(edit candidates: List<Candidate>, found: [Candidate]) {
