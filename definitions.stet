@@ -1,6 +1,9 @@
-// The terms that the claims use. They follow README.md, and share nothing with the code.
+// The terms that the claims use. They follow README.md, and share nothing with the code. To trust
+// the proofs, check that each says what README.md does. A section only uses those above it.
 
 part of eartag
+
+// ---- Tags and readings ----
 
 // README.md's k: the count of bytes in the largest number, or 2 if that's more.
 pub spec fn byte_count(max_number: Int) -> Int {
@@ -31,6 +34,8 @@ pub spec fn Format.true_agreement(self, number: Int, reading: [u8?]) -> Int {
   range_list(0, reading.size).count(at => reading[at] == some(@symbol(number, at)))
 }
 
+pub spec fn readable_count(reading: [u8?]) -> Int { reading.count(symbol => symbol is not none) }
+
 // All the symbols that can be read are the same.
 pub spec fn is_blank(reading: [u8?]) -> Bool {
   every a in reading {
@@ -48,7 +53,7 @@ pub spec fn Format.has_only_flips(self, number: Int, bits: u8, reading: [u8?]) -
   }
 }
 
-pub spec fn readable_count(reading: [u8?]) -> Int { reading.count(symbol => symbol is not none) }
+// ---- Thresholds ----
 
 // Sudan's condition. The terms x^i y^j with i + (k - 1)j below the threshold have to outnumber the
 // readable symbols. The threshold also has to be above k.
@@ -56,6 +61,36 @@ pub spec fn Format.is_high_enough(self, threshold: Int, readable: Int) -> Bool {
   k = byte_count(@max_number)
   threshold > k and interpolation.term_count(threshold - 1, k - 1) > readable
 }
+
+// The floor is the higher of 5 and 2k - 1, or the default threshold if that's lower.
+pub spec fn Format.meets_floor(self, agreement: Int) -> Bool {
+  (agreement >= 5 and agreement >= 2 * byte_count(@max_number) - 1)
+    or @is_high_enough(agreement, @symbol_count)
+}
+
+// A pass has the right size, and any stated threshold is high enough for it.
+pub spec fn Format.accepts(self, reading: [u8?], threshold: Int?) -> Bool {
+  reading.size == @symbol_count
+    and (threshold is not some(given) or @is_high_enough(given, readable_count(reading)))
+}
+
+pub spec fn Format.accepts_all(self, passes: [List<u8?>], threshold: Int?) -> Bool {
+  every reading in passes { @accepts(reading, threshold) }
+}
+
+// The number meets the stated threshold in this pass, or else both the floor and the pass's own
+// lowest.
+pub spec fn Format.fits_pass(self, number: Int, reading: [u8?], threshold: Int?) -> Bool {
+  0 <= number <= @max_number
+    and if threshold is some(given) {
+      @true_agreement(number, reading) >= given
+    } else {
+      @meets_floor(@true_agreement(number, reading))
+        and @is_high_enough(@true_agreement(number, reading), readable_count(reading))
+    }
+}
+
+// ---- Shortlists and reports ----
 
 pub spec fn Shortlist.has(self, number: Int) -> Bool {
   @candidates.any(candidate => candidate.number == number)
@@ -71,14 +106,35 @@ pub spec fn are_best_first(candidates: [Candidate]) -> Bool {
   }
 }
 
-// A pass has the right size, and any stated threshold is high enough for it.
-pub spec fn Format.accepts(self, reading: [u8?], threshold: Int?) -> Bool {
-  reading.size == @symbol_count
-    and (threshold is not some(given) or @is_high_enough(given, readable_count(reading)))
+pub spec fn shows_at_least(candidates: [Candidate], number: Int, agreement: Int) -> Bool {
+  any candidate in candidates {
+    candidate.number == number and candidate.agreement >= agreement
+  }
 }
 
-pub spec fn Format.accepts_all(self, passes: [List<u8?>], threshold: Int?) -> Bool {
-  every reading in passes { @accepts(reading, threshold) }
+// Each candidate is shown once, in order and in the right list, and the verdict follows from those.
+pub spec fn Report.is_sorted_out(self, consignment: [Int]) -> Bool {
+  are_best_first(@on_consignment)
+    and are_best_first(@outside_consignment)
+    and @on_consignment.all_distinct(candidate => candidate.number)
+    and @outside_consignment.all_distinct(candidate => candidate.number)
+    and (every candidate in @on_consignment { consignment.has(candidate.number) })
+    and (every candidate in @outside_consignment { not consignment.has(candidate.number) })
+    and match @verdict {
+      :identified(number) => @on_consignment.size == 1 and @on_consignment[0].number == number
+      :ambiguous => @on_consignment.size > 1
+      :not_on_consignment => @on_consignment.is_empty() and not @outside_consignment.is_empty()
+      :no_candidates => @on_consignment.is_empty() and @outside_consignment.is_empty()
+    }
+}
+
+// ---- Rolls ----
+
+// Each item's key is higher than those of the items before it, so no key repeats.
+pub spec fn is_ascending<T: Exact>(items: [T], key: fn(T) -> Int) -> Bool {
+  every at, later in items {
+    every earlier in items[..at] { key(earlier) < key(later) }
+  }
 }
 
 // The refusal names the first of these passes that isn't accepted, and says what would be.
@@ -100,28 +156,6 @@ pub spec fn Format.is_first_refusal(
     }
 }
 
-pub spec fn have_size(passes: [List<u8?>], size: Int) -> Bool {
-  every reading in passes { reading.size == size }
-}
-
-// The floor is the higher of 5 and 2k - 1, or the default threshold if that's lower.
-pub spec fn Format.meets_floor(self, agreement: Int) -> Bool {
-  (agreement >= 5 and agreement >= 2 * byte_count(@max_number) - 1)
-    or @is_high_enough(agreement, @symbol_count)
-}
-
-// The number meets the stated threshold in this pass, or else both the floor and the pass's own
-// lowest.
-pub spec fn Format.fits_pass(self, number: Int, reading: [u8?], threshold: Int?) -> Bool {
-  0 <= number <= @max_number
-    and if threshold is some(given) {
-      @true_agreement(number, reading) >= given
-    } else {
-      @meets_floor(@true_agreement(number, reading))
-        and @is_high_enough(@true_agreement(number, reading), readable_count(reading))
-    }
-}
-
 // The candidate's agreement is that of a pass which it fits.
 pub spec fn Format.is_from_a_pass(
   self,
@@ -132,12 +166,6 @@ pub spec fn Format.is_from_a_pass(
   any reading in passes {
     @fits_pass(candidate.number, reading, threshold)
       and candidate.agreement == @true_agreement(candidate.number, reading)
-  }
-}
-
-pub spec fn shows_at_least(candidates: [Candidate], number: Int, agreement: Int) -> Bool {
-  any candidate in candidates {
-    candidate.number == number and candidate.agreement >= agreement
   }
 }
 
@@ -162,22 +190,6 @@ pub spec fn Format.shows_all_fits(
     }
 }
 
-// Each candidate is shown once, in order and in the right list, and the verdict follows from those.
-pub spec fn Report.is_sorted_out(self, consignment: [Int]) -> Bool {
-  are_best_first(@on_consignment)
-    and are_best_first(@outside_consignment)
-    and @on_consignment.all_distinct(candidate => candidate.number)
-    and @outside_consignment.all_distinct(candidate => candidate.number)
-    and (every candidate in @on_consignment { consignment.has(candidate.number) })
-    and (every candidate in @outside_consignment { not consignment.has(candidate.number) })
-    and match @verdict {
-      :identified(number) => @on_consignment.size == 1 and @on_consignment[0].number == number
-      :ambiguous => @on_consignment.size > 1
-      :not_on_consignment => @on_consignment.is_empty() and not @outside_consignment.is_empty()
-      :no_candidates => @on_consignment.is_empty() and @outside_consignment.is_empty()
-    }
-}
-
 pub spec fn is_identified_as(reports: [Report], head: Int, number: Int) -> Bool {
   0 <= head < reports.size and reports[head].verdict == :identified(number)
 }
@@ -185,14 +197,21 @@ pub spec fn is_identified_as(reports: [Report], head: Int, number: Int) -> Bool 
 // The animal has just the heads that are identified as it, in order, and its standing counts them.
 pub spec fn Animal.follows_from(self, reports: [Report]) -> Bool {
   (every head: Size { @heads.has(head) == is_identified_as(reports, head, @number) })
-    and (every at, later in @heads {
-      every earlier in @heads[..at] { earlier < later }
-    })
+    and is_ascending(@heads, head => head)
     and match @standing {
       :present => @heads.size == 1
       :disputed => @heads.size > 1
       :unseen => @heads.is_empty()
     }
+}
+
+// Each number on the consignment is listed once, lowest first, and no other is.
+pub spec fn lists_each_once(animals: [Animal], consignment: [Int]) -> Bool {
+  (every animal in animals { consignment.has(animal.number) })
+    and (every number in consignment {
+      any animal in animals { animal.number == number }
+    })
+    and is_ascending(animals, animal => animal.number)
 }
 
 // The report has just one candidate on the consignment, so it identifies that animal. But one
@@ -206,32 +225,10 @@ pub spec fn Report.is_doubtful(self) -> Bool {
 pub spec fn lists_doubtful_heads(heads: [Size], reports: [Report]) -> Bool {
   (every head: Size {
     heads.has(head) == (head < reports.size and reports[head].is_doubtful())
-  })
-    and every at, later in heads {
-      every earlier in heads[..at] { earlier < later }
-    }
+  }) and is_ascending(heads, head => head)
 }
 
-// Each number on the consignment is listed once, lowest first, and no other is.
-pub spec fn lists_each_once(animals: [Animal], consignment: [Int]) -> Bool {
-  (every animal in animals { consignment.has(animal.number) })
-    and (every number in consignment {
-      any animal in animals { animal.number == number }
-    })
-    and every at, later in animals {
-      every earlier in animals[..at] { earlier.number < later.number }
-    }
-}
-
-// The pair's head and animal are open before anything is suggested, and its agreement is that of
-// the head's best pass that isn't blank. A head with no such pass is in no pair.
-pub spec fn Format.is_open_pair(self, pair: Pair, heads: [Head], animals: [Animal]) -> Bool {
-  0 <= pair.animal <= @max_number
-    and pair.head < heads.size
-    and (any animal in animals { animal.number == pair.animal and animal.standing != :present })
-    and is_open_head(pair.head, animals)
-    and @is_best_agreement(pair.agreement, pair.animal, heads[pair.head].passes)
-}
+// ---- Suggestions ----
 
 pub spec fn is_open_head(head: Size, animals: [Animal]) -> Bool {
   every animal in animals { animal.standing != :present or not animal.heads.has(head) }
@@ -246,6 +243,16 @@ pub spec fn Format.is_best_agreement(self, best: Int, number: Int, passes: [List
     and every reading in passes {
       is_blank(reading) or @true_agreement(number, reading) <= best
     }
+}
+
+// The pair's head and animal are open before anything is suggested, and its agreement is that of
+// the head's best pass that isn't blank. A head with no such pass is in no pair.
+pub spec fn Format.is_open_pair(self, pair: Pair, heads: [Head], animals: [Animal]) -> Bool {
+  0 <= pair.animal <= @max_number
+    and pair.head < heads.size
+    and (any animal in animals { animal.number == pair.animal and animal.standing != :present })
+    and is_open_head(pair.head, animals)
+    and @is_best_agreement(pair.agreement, pair.animal, heads[pair.head].passes)
 }
 
 pub spec fn Pair.overlaps(self, other: Pair) -> Bool {
@@ -283,7 +290,5 @@ pub spec fn Format.qualifies(
 
 // The pairs are in order of their heads, and no head or animal is in two.
 pub spec fn are_apart_by_head(pairs: [Pair]) -> Bool {
-  every at, later in pairs {
-    every earlier in pairs[..at] { earlier.head < later.head and earlier.animal != later.animal }
-  }
+  is_ascending(pairs, pair => pair.head) and pairs.all_distinct(pair => pair.animal)
 }

@@ -8,6 +8,10 @@ spec fn are_apart(pairs: [Pair]) -> Bool {
 
 spec fn has_no_repeats(pairs: [Pair]) -> Bool { pairs.all_distinct(pair => pair) }
 
+spec fn have_size(passes: [List<u8?>], size: Int) -> Bool {
+  every reading in passes { reading.size == size }
+}
+
 spec fn have_no_blanks(heads: [Head]) -> Bool {
   every head in heads {
     every reading in head.passes { not is_blank(reading) }
