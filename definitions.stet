@@ -230,6 +230,11 @@ pub spec fn lists_doubtful_heads(heads: [Size], reports: [Report]) -> Bool {
 
 // ---- Suggestions ----
 
+pub spec fn Format.is_open_animal(self, number: Int, animals: [Animal]) -> Bool {
+  0 <= number <= @max_number
+    and any animal in animals { animal.number == number and animal.standing != :present }
+}
+
 pub spec fn is_open_head(head: Size, animals: [Animal]) -> Bool {
   every animal in animals { animal.standing != :present or not animal.heads.has(head) }
 }
@@ -248,9 +253,8 @@ pub spec fn Format.is_best_agreement(self, best: Int, number: Int, passes: [List
 // The pair's head and animal are open before anything is suggested, and its agreement is that of
 // the head's best pass that isn't blank. A head with no such pass is in no pair.
 pub spec fn Format.is_open_pair(self, pair: Pair, heads: [Head], animals: [Animal]) -> Bool {
-  0 <= pair.animal <= @max_number
+  @is_open_animal(pair.animal, animals)
     and pair.head < heads.size
-    and (any animal in animals { animal.number == pair.animal and animal.standing != :present })
     and is_open_head(pair.head, animals)
     and @is_best_agreement(pair.agreement, pair.animal, heads[pair.head].passes)
 }

@@ -87,7 +87,7 @@ pub fn Format.call_roll(
     and doubtful_heads.is_empty()
     and animals.all(animal => animal.standing == :present)
 
-  suggestions = @suggestions(heads, animals, max(least_agreement, 1))
+  suggestions = @suggestions(heads, animals, least_agreement)
   Roll { reports, animals, doubtful_heads, is_balanced, suggestions }
 }
 

@@ -6,25 +6,25 @@ part of eartag
 // The least agreement for a suggestion, unless a roll call states another.
 pub const least_suggested_agreement = 9
 
+// A least agreement below this counts as this, so a pair that agrees nowhere is never suggested.
+const lowest_least_agreement = 1
+
 // A head, an animal, and how well the animal's tag agrees with the head's best pass for it. Blank
 // passes don't count.
 pub data Pair { head: Size, animal: Int, agreement: Size }
 
-fn Format.suggestions(self, heads: [Head], animals: [Animal], least: Int) -> List<Pair> {
-  proved require least >= 1
+type OpenAnimal { number: Int, tag: List<u8> }
+
+fn Format.suggestions(self, heads: [Head], animals: [Animal], least_agreement: Int) -> List<Pair> {
   proved require every head in heads { have_size(head.passes, @symbol_count) }
   proved require animals.all_distinct(animal => animal.number)
   claim are_apart_by_head(result)
   claim every pair: Pair {
-    result.has(pair) == @qualifies(pair, heads, animals, least, result)
+    result.has(pair) == @qualifies(pair, heads, animals, least_agreement, result)
   }
 
-  legible = heads.map(head => head.without_blanks())
-  prove every pair: Pair {
-    @is_open_pair(pair, legible, animals) == @is_open_pair(pair, heads, animals)
-  }
-
-  pairs = @open_pairs(legible, animals, least)
+  least = max(least_agreement, lowest_least_agreement)
+  pairs = @open_pairs(heads, animals, least)
   var suggestions = clear_winners(pairs, least, @symbol_count)
   spec winners = suggestions
   suggestions.sort_by(pair => pair.head)
@@ -32,12 +32,11 @@ fn Format.suggestions(self, heads: [Head], animals: [Animal], least: Int) -> Lis
   suggestions
 }
 
-// A pair that's too weak to be suggested can't stand in the way of one that isn't, so it's left
-// out.
+// Pairs each open head with each open animal. A pair that's too weak to be suggested can't stand in
+// the way of one that isn't, so it's left out.
 fn Format.open_pairs(self, heads: [Head], animals: [Animal], least: Int) -> List<Pair> {
   proved require least >= 1
   proved require every head in heads { have_size(head.passes, @symbol_count) }
-  proved require have_no_blanks(heads)
   proved require animals.all_distinct(animal => animal.number)
   claim has_no_repeats(result)
   claim every pair in result { pair.agreement <= @symbol_count }
@@ -45,69 +44,83 @@ fn Format.open_pairs(self, heads: [Head], animals: [Animal], least: Int) -> List
     result.has(pair) == (@is_open_pair(pair, heads, animals) and pair.agreement >= least)
   }
 
-  var open_heads = List<Size>()
-  for head in 0..heads.size {
-    invariant every other: Size {
-      open_heads.has(other) == (other < head and is_open_head(other, animals))
-    }
-
-    if not animals.any(animal => animal.standing == :present and animal.heads.has(head)) {
-      open_heads.push(head)
-    }
-  }
-
+  open_animals = @open_animals(animals)
   var pairs = List<Pair>()
-  for at, animal in animals {
+  for at, head in heads {
     invariant every pair: Pair {
       pairs.has(pair)
-        == (@is_strong_pair(pair, heads, open_heads, least) and any earlier in animals[..at] {
-          earlier.number == pair.animal and earlier.standing != :present
-        })
+        == (pair.head < at and @is_open_pair(pair, heads, animals) and pair.agreement >= least)
     }
 
-    if animal.standing == :present or not 0 <= animal.number <= @max_number { continue }
-    pairs.append(@pairs_with(animal.number, heads, open_heads, least))
+    if is_accounted_for(at, animals) { continue }
+    pairs.append(@pairs_with(at, head.passes, open_animals, least))
   }
 
   pairs
 }
 
-fn Format.pairs_with(
-  self,
-  animal: Int,
-  heads: [Head],
-  open_heads: [Size],
-  least: Int,
-) -> List<Pair> {
-  require 0 <= animal <= @max_number
-  proved require least >= 1
-  proved require have_no_blanks(heads)
-  proved require open_heads.all_distinct(head => head)
-  proved require every head in open_heads {
-    head < heads.size and have_size(heads[head].passes, @symbol_count)
+// Whether the head is identified as a present animal, and so isn't open.
+fn is_accounted_for(head: Size, animals: [Animal]) -> Bool {
+  claim result == not is_open_head(head, animals)
+
+  animals.any(animal => animal.standing == :present and animal.heads.has(head))
+}
+
+fn Format.open_animals(self, animals: [Animal]) -> List<OpenAnimal> {
+  proved require animals.all_distinct(animal => animal.number)
+  claim result.all_distinct(animal => animal.number)
+  claim every animal in result { @has_own_tag(animal) }
+  claim every number: Int {
+    has_number(result, number) == @is_open_animal(number, animals)
   }
 
+  animals
+    .filter(animal => animal.standing != :present and 0 <= animal.number <= @max_number)
+    .map(animal => OpenAnimal { number: animal.number, tag: @symbols(u64(animal.number)) })
+}
+
+// Pairs one head with each of the animals that it agrees with well enough.
+fn Format.pairs_with(
+  self,
+  head: Size,
+  passes: [List<u8?>],
+  animals: [OpenAnimal],
+  least: Int,
+) -> List<Pair> {
+  proved require least >= 1 and have_size(passes, @symbol_count)
+  proved require animals.all_distinct(animal => animal.number)
+  proved require every animal in animals { @has_own_tag(animal) }
   claim has_no_repeats(result)
   claim every pair in result { pair.agreement <= @symbol_count }
   claim every pair: Pair {
-    result.has(pair) == (pair.animal == animal and @is_strong_pair(pair, heads, open_heads, least))
+    result.has(pair)
+      == (pair.head == head
+        and has_number(animals, pair.animal)
+        and pair.agreement >= least
+        and @is_best_agreement(pair.agreement, pair.animal, passes))
   }
 
-  tag = @symbols(u64(animal))
+  // A blank pass shows nothing of any animal, though it can agree with one in up to k places.
+  readings = passes.filter(reading => not reads_all_alike(reading))
   var pairs = List<Pair>()
-  for at, head in open_heads {
+  for at, animal in animals {
     invariant has_no_repeats(pairs)
     invariant every pair: Pair {
       pairs.has(pair)
-        == (pair.animal == animal and @is_strong_pair(pair, heads, open_heads[..at], least))
+        == (pair.head == head
+          and has_number(animals[..at], pair.animal)
+          and pair.agreement >= least
+          and @is_best_agreement(pair.agreement, pair.animal, passes))
     }
 
-    best = best_agreement(tag, heads[head].passes)
-    prove every reading in heads[head].passes {
-      agreement(tag, reading) == @true_agreement(animal, reading)
+    best = best_agreement(animal.tag, readings)
+    prove every reading in readings {
+      agreement(animal.tag, reading) == @true_agreement(animal.number, reading)
     }
 
-    if best >= least { pairs.push(Pair { head, animal, agreement: best }) }
+    if best >= least {
+      pairs.push(Pair { head, animal: animal.number, agreement: best })
+    }
   }
 
   pairs
@@ -122,14 +135,6 @@ fn best_agreement(tag: [u8], passes: [List<u8?>]) -> Size {
   var best: Size = 0
   for reading in passes { best = max(best, agreement(tag, reading)) }
   best
-}
-
-// A blank pass shows nothing of any animal, though it can agree with one in up to k places.
-fn Head.without_blanks(self) -> Head {
-  claim every reading in result.passes { @passes.has(reading) and not is_blank(reading) }
-  claim every reading in @passes { is_blank(reading) or result.passes.has(reading) }
-
-  Head { passes: @passes.filter(reading => not reads_all_alike(reading)) }
 }
 
 fn reads_all_alike(reading: [u8?]) -> Bool {

@@ -12,24 +12,14 @@ spec fn have_size(passes: [List<u8?>], size: Int) -> Bool {
   every reading in passes { reading.size == size }
 }
 
-spec fn have_no_blanks(heads: [Head]) -> Bool {
-  every head in heads {
-    every reading in head.passes { not is_blank(reading) }
-  }
+spec fn Format.has_own_tag(self, animal: OpenAnimal) -> Bool {
+  animal.number >= 0
+    and animal.tag.size == @symbol_count
+    and every at in 0..@symbol_count { animal.tag[at] == @symbol(animal.number, at) }
 }
 
-spec fn Format.is_strong_pair(
-  self,
-  pair: Pair,
-  heads: [Head],
-  open_heads: [Size],
-  least: Int,
-) -> Bool {
-  0 <= pair.animal <= @max_number
-    and pair.head < heads.size
-    and open_heads.has(pair.head)
-    and pair.agreement >= least
-    and @is_best_agreement(pair.agreement, pair.animal, heads[pair.head].passes)
+spec fn has_number(animals: [OpenAnimal], number: Int) -> Bool {
+  any animal in animals { animal.number == number }
 }
 
 spec fn wins(pair: Pair, pairs: [Pair], winners: [Pair]) -> Bool {
