@@ -8,8 +8,8 @@ pub module
 // No reading, threshold, consignment or list of heads may stop the caller's program.
 must not panic
 
-part consignment, definitions, roll, suggestions, thresholds
-part proofs/eartag, proofs/roll, proofs/suggestions
+part consignment, definitions, roll, suggestions, sweep, thresholds
+part proofs/eartag, proofs/roll, proofs/suggestions, proofs/sweep
 
 import ./algebra/bivariate
 import ./algebra/field

@@ -143,83 +143,3 @@ fn reads_all_alike(reading: [u8?]) -> Bool {
   first = reading.first_where(symbol => symbol is not none) else return true
   reading.all(symbol => symbol is none or symbol == first)
 }
-
-// Repeatedly takes a pair that beats every other open one with its head or its animal.
-//
-// Only a better pair can clear a rival out of the way, so one sweep from the best agreement down
-// finds them all. Pairs that agree equally are counted before any is taken, so order breaks no tie.
-fn clear_winners(pairs: [Pair], least: Int, most: Size) -> List<Pair> {
-  proved require has_no_repeats(pairs)
-  proved require every pair in pairs { least <= pair.agreement <= most }
-  claim every pair: Pair { result.has(pair) == wins(pair, pairs, result) }
-  claim are_apart(result)
-
-  var winners = List<Pair>(), taken_heads = Set<Size>(), taken_animals = Set<Int>()
-
-  // These tally the pairs that were still open when the sweep reached them.
-  var heads = Tally {}, animals = Tally {}
-  spec var reached = List<Pair>()
-  for agreement in reverse least..most + 1 {
-    invariant is_swept(agreement, pairs, reached, winners)
-    invariant every head: Size {
-      taken_heads.has(head) == any pair in winners { pair.head == head }
-    }
-
-    invariant every animal: Int {
-      taken_animals.has(animal) == any pair in winners { pair.animal == animal }
-    }
-
-    invariant are_tallied(reached, heads, animals)
-
-    equals = pairs.filter(pair => {
-      pair.agreement == agreement
-        and not taken_heads.has(pair.head)
-        and not taken_animals.has(pair.animal)
-    })
-
-    prove every pair in winners { pair.agreement > agreement }
-    prove every pair: Pair {
-      equals.has(pair)
-        == (pairs.has(pair) and pair.agreement == agreement and not pair.is_closed_by(winners))
-    }
-
-    prove has_no_repeats(equals)
-    prove has_no_repeats(reached + equals)
-
-    for at, pair in equals {
-      invariant are_tallied(reached + equals[..at], heads, animals)
-
-      heads.add(pair.head)
-      animals.add(pair.animal)
-    }
-
-    prove are_tallied(reached + equals, heads, animals)
-    clear = equals.filter(pair => {
-      not heads.repeated.has(pair.head) and not animals.repeated.has(pair.animal)
-    })
-
-    prove every pair in equals {
-      (not heads.repeated.has(pair.head) and not animals.repeated.has(pair.animal))
-        == is_alone(pair, reached + equals)
-    } by {
-      counted_once_is_alone(pair, reached + equals, heads, animals)
-    }
-
-    proof sweep_moves_down(agreement, pairs, reached, winners, equals, clear)
-    spec reached = reached + equals
-
-    taken_heads.extend(clear.map(pair => pair.head))
-    taken_animals.extend(clear.map(pair => pair.animal))
-    winners.extend(clear)
-  }
-
-  proof full_sweep_finds_winners(least, pairs, reached, winners)
-  winners
-}
-
-// The numbers that have been added at least once, and more than once.
-type Tally { seen: Set<Int> = Set(), repeated: Set<Int> = Set() }
-
-fn Tally.add(edit self, number: Int) {
-  if not @seen.add(number) { @repeated.add(number) }
-}
