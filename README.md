@@ -1,13 +1,18 @@
 # eartag
 
-A Stet package that reads cattle ear tags with more wrong symbols than right ones. It encodes an
-animal's number as many values of a polynomial. From a worn reading, Sudan's algorithm recovers a
-shortlist of every number with enough agreement, without a register to search. The shortlist is then
-checked against the truck's consignment, for one reading or in a roll call of the whole truck.
+This Stet package reads cattle ear tags that are so worn that they have more wrong symbols than right
+ones. It encodes an animal's number as many values of a polynomial. From a worn reading, Sudan's
+algorithm recovers a shortlist of every number that fits well enough, without a register to search. The
+package then checks that shortlist against the consignment, which is the list of the animals on a truck.
+It can do that for one reading, or in a roll call of the whole truck.
 
-## Using it
+Every number that fits well enough is proved to be on the shortlist, and no other is. The speed is only
+tested. [What's proved](#whats-proved) and [What's only tested](#whats-only-tested) have the full lists.
 
-Add this folder to your project with `stet add DIR sale/eartag`.
+## Reading a tag
+
+Add this folder to your project with `stet add DIR sale/eartag`. Then put this in src/main.stet, and run
+it with `stet run src/main.stet`.
 
 ```stet
 import sale/eartag { Format }
@@ -33,31 +38,93 @@ fn main() {
 }
 ```
 
-That prints `This is 826012345600123`. demo/main.stet shows the other verdicts too. Build it with
+That prints:
+
+```text
+This is 826012345600123
+```
+
+A tag is a row of **symbols**, which are bytes. A **reading** has an entry for each of them, which is
+`none` where the symbol can't be read. A number's **agreement** is the count of positions where the
+reading has that number's symbol. The **threshold** is the agreement that a number needs in order to be
+a **candidate**, and the **shortlist** has all the candidates.
+
+An animal is **identified** when it's the only candidate on the consignment. Otherwise the verdict says
+that several candidates are on it, that none is, or that there are no candidates. Those outside the
+consignment are always shown too. demo/main.stet shows each verdict, and you can build it with
 `stet build demo/main.stet -o tmp/demo`.
 
-| Call | What it does |
-|-|-|
-| `Format(symbol_count, max_number)` | Describes tags of up to 256 symbols. `max_number` is optional, and allows 15 digits by default. |
-| `format.encode(number)` | Returns a tag's symbols, which are bytes. |
-| `format.shortlist(reading, threshold)` | Returns the `candidates`, best first, and the `threshold` that they meet. Each has a `number` and an `agreement`. |
-| `format.threshold()` | Returns the threshold that `shortlist` uses if you leave it out. |
-| `format.lowest_threshold(reading)` | Returns the lowest one that you can state for this reading. |
-| `shortlist.check(consignment)` | Returns a `verdict`, and the candidates `on_consignment` and `outside_consignment`. |
-| `format.call_roll(consignment, heads, threshold, least_agreement)` | Returns `reports`, `animals`, `doubtful_heads`, `is_balanced` and `suggestions` for a whole truck. You can leave out `threshold`, `least_agreement` or both. |
+An animal whose tag falls below the threshold isn't a candidate. So if the reader picks up enough of
+a neighbor's tag and too little of the animal's own, it's the neighbor that is identified.
 
-A call that's refused fails with an `eartag.Problem`, which says what would be accepted. A roll call
-wraps that in an `eartag.RefusedPass`.
+## The tag
+
+`Format(symbol_count, max_number)` describes tags for the numbers from 0 to `max_number`. If you leave
+that out, it allows 15 digits. Let **k** be the count of bytes in `max_number`, or 2 if that's more, so
+k is 7 for 15-digit numbers. A tag needs more than k symbols, and can have up to 256.
+
+The number's k bytes, most significant first, are b₀ to bₖ₋₁. The symbol at position x, counting from
+0, is
+
+    b₀ + b₁x + … + bₖ₋₁xᵏ⁻¹ + xᵏ
+
+in GF(256) with the modulus 0x11d. The last term means that no tag has the same symbol more than k
+times. Two animals' tags can agree in up to k − 1 places, and numbers that are close together usually
+share their first symbol.
+
+Choose `max_number` with room to grow. If you raise it enough to change k, the tags that are already
+in ears can only be read with the old format.
+
+## Thresholds
+
+A threshold is high enough for a reading if it's above k, and the pairs of whole numbers i, j ≥ 0 with
+i + (k − 1)j below it outnumber the readable symbols. That's **Sudan's condition**. The lowest threshold
+that meets it is the reading's **own lowest**. You can state any threshold from there up, and a lower one
+is refused.
+
+If you state none, a shortlist uses the format's **default threshold**, which is the lowest for a reading
+with no gaps. These are the defaults for 15-digit numbers:
+
+| Symbols | Must be right | May be wrong |
+|-:|-:|-:|
+| 32 | 17 | 15 |
+| 64 | 25 | 39 |
+| 128 | 37 | 91 |
+| 256 | 53 | 203 |
+
+Report a symbol that you can't read as `none`, since gaps allow a lower threshold. With just 16
+symbols left, `format.shortlist(reading, format.lowest_threshold(reading))` needs 12 to be right.
+
+## Faulty readers
+
+A fault that changes every symbol in the same way can turn one animal's tag into another's. If that
+one is on the truck, **the wrong animal can be identified.** With `Format(64, max_number: 999)`:
+
+| Fault | The tag of | Is identified as |
+|-|-:|-:|
+| The lowest bit is stuck at 1 | 533 | 789 |
+| The tag is read backward | 222 | 478 |
+| The first symbol is dropped, and the rest move up | 2 | 770 |
+
+The first two readings are the other tag in all 64 symbols, so no decoder could tell. The reader has
+to find the tag's start and direction, and test itself for stuck bits. The risk is greatest with a
+small `max_number`, where the other number is likelier to be a real animal's, and with a short tag.
+
+There is a **limit on stuck bits**. If the only damage is gaps and one stuck bit, and the threshold is at
+least 2k − 1, then any other candidate is at least 256ᵏ⁻¹ away from the animal's number. For 15-digit
+numbers, that's a threshold of 13 and a distance of 281 trillion. Give those numbers at least 18 symbols,
+so that the default threshold is 13 or more. The animal's own number may still miss the threshold.
 
 ## Calling the roll
 
-A head is one beast at the reader. It has any number of passes, each a reading, and none if its tag is
-lost. Give the heads in unloading order. Heads and passes count from 0.
+A roll call checks a whole truck against its consignment. A **head** is one beast at the reader. It has
+any number of **passes**, each a reading, and none if its tag is lost. Give the heads in unloading order.
+Heads and passes count from 0.
 
 ```stet
 import sale/eartag { Format, Head }
 
-// A pass over a tag that's worn blank after its first few symbols.
+// A pass over a worn tag, which reads 0 after its first few symbols.
 fn pass(format: Format, animal: Int, symbols_left: Int) -> List<u8?> {
   var reading = format.encode(animal).map(symbol => some(symbol))
   for at in symbols_left..reading.size { reading[at] = 0 }
@@ -97,50 +164,51 @@ Check whether head 1 is 826012345600101 (15 symbols agree)
 The truck doesn't balance
 ```
 
-- **`reports`** has one for each head. Each pass is shortlisted at the stated threshold, or else at the
-  higher of its own lowest and the format's floor (see "Thresholds"). The head's candidates are those of
+- **`reports`** has one for each head. Each pass is shortlisted, and the head's candidates are those of
   all its passes, each once, with its best agreement on those shortlists. Its verdict is against the whole
   consignment, whatever the other heads read.
 - **`animals`** lists each number on the consignment once, lowest first, with the `heads` that are
   identified as it. Its `standing` is `present` if there's exactly one, `disputed` if there are more,
   and `unseen` if there's none, as for a number outside the format's range.
-- **`doubtful_heads`** lists the heads that may be strays, in order. A head is doubtful if it's
-  identified, and one of its candidates outside the consignment has an agreement as high as its animal's,
-  or higher. Doubt changes no verdict, standing or suggestion.
+- **`doubtful_heads`** lists the heads that may be strays, in order. A stray is a beast that isn't on the
+  consignment. A head is doubtful if it's identified, and one of its candidates outside the consignment has
+  an agreement as high as its animal's, or higher. Doubt changes no verdict, standing or suggestion.
 - **`is_balanced`** is true exactly when every head is identified, none is doubtful, and every animal is
   present.
 - **`suggestions`** tell the clerk which ear to check by eye, and are in order of their heads. They
   identify nobody, and change nothing else in the roll.
 
-Suggestions come from the open animals, which are the disputed and unseen ones in the format's range,
-and the open heads, which are all but those identified as a present animal. A pair's agreement is that
-of the animal's tag with the head's best pass for it, whatever the threshold. A pair is suggested if
-that meets the least agreement, which is 9 unless you state another, and is higher than for every other
-open pair with its head or its animal. Those two are then no longer open, and this repeats until no pair
-qualifies. So a tie is never broken by order.
-
-A pass is blank if it doesn't read two different symbols. It has no part in suggestions: a pair's
-agreement comes from the head's other passes, and a head with no others is in no pair. So a blank tag is
-never suggested, at any least agreement.
-
-If any pass has the wrong size, or the stated threshold is too low for it, the whole call is refused,
-even if that pass is blank. The `RefusedPass` has the first such `head` and `pass`, and the `problem`.
+If any pass has the wrong size, or a threshold that you state is too low for it, the whole call is
+refused. It fails with a `RefusedPass`, which has the first such `head` and `pass`, and the `problem`.
 
 **A crowded reader can still make the wrong head count as an animal.** If it picks up a neighbor's tag
 and too little of the head's own, the head is identified as the neighbor. The roll shows a dispute only
 if another head is identified as that neighbor too, and doubt only if a candidate outside the consignment
 agrees at least as well. If two heads are each read as the other, the truck even balances.
 
-A truck of 1,000 animals and 1,000 heads, with three passes of 64 symbols each, takes under a second at
-any least agreement. **That's promised only for optimized native builds,** and JavaScript or `--dev` can
-take several seconds. bench/roll.stet measures about 20 ms if the truck balances, and 200 to 400 ms if no
-head is identified. The time grows with the count of heads times the count of animals. At a low least
-agreement, so does the memory.
+### A pass's threshold
 
-## Setting the least agreement
+A threshold that you state applies to every pass. If you state none, each pass is shortlisted at the
+higher of its own lowest and the format's **floor**. The floor is the higher of 5 and 2k − 1, or the
+default threshold if that's lower. So with 64 symbols it's 5 for numbers up to 999, and 13 for 15 digits.
+A scrap with fewer symbols left identifies nobody, though it may be suggested. If the default threshold
+is at least 2k − 1, the floor keeps the limit on stuck bits even for torn passes.
 
-An agreement of 9 can be too much to ask of a short or torn tag. State a lower `least_agreement` for
-more suggestions, or a higher one for fewer and surer ones.
+**The floor makes a wrong animal rarer without ruling one out,** above all on very short tags, where it
+can be as low as k + 1. It doesn't apply to a stated threshold, or to a call on a single reading.
+
+### Suggestions
+
+Suggestions pair the **open** animals with the open heads. The open animals are the disputed and unseen
+ones in the format's range, and the open heads are all but those identified as a present animal. A pair's
+agreement is that of the animal's tag with the head's best pass for it, whatever the threshold.
+
+A pair is suggested if its agreement meets the **least agreement**, and is higher than for every other
+open pair with its head or its animal. Those two are then no longer open, and this repeats until no pair
+qualifies. So a tie is never broken by order.
+
+The least agreement is 9 in every format, which can be too much to ask of a short or torn tag. State a
+lower `least_agreement` for more suggestions, or a higher one for fewer and surer ones.
 
 ```stet
 import sale/eartag { Format, Head }
@@ -171,71 +239,47 @@ below 1 counts as 1, and one above the tag's count of symbols gives no suggestio
 a roll but its suggestions, and lowering it only adds to them.
 
 **The lower it is, the likelier a suggestion is to be a chance fit.** Misread symbols can match by
-chance, and two animals' tags can share up to k − 1 symbols (see "The tag"), which is 6 for 15-digit
-numbers. Numbers that are close together usually share their first symbol.
+chance, and so can those that two animals' tags share. For 15-digit numbers, that's up to 6.
 
-## Thresholds
+### Blank passes
 
-A number's agreement is the count of positions where the reading has that number's symbol. For
-15-digit numbers:
+A pass, or any other reading, is **blank** if it doesn't read two different symbols. It agrees with any
+animal in at most k places, and a threshold is always above k, so it has no candidates.
 
-| Symbols | Must be right | May be wrong | Time for a reading |
-|-:|-:|-:|-:|
-| 32 | 17 | 15 | 3 µs |
-| 64 | 25 | 39 | 6 µs |
-| 128 | 37 | 91 | 16 µs |
-| 256 | 53 | 203 | 50 µs |
+It has no part in suggestions either. A pair's agreement comes from the head's other passes, and a head
+with no others is in no pair. So a tag that's worn blank is never identified or suggested, at any least
+agreement. Adding a blank pass to a head changes nothing in a roll, except that the call is still refused
+if that pass has the wrong size, or the stated threshold is too low for it.
 
-The times are from bench/main.stet, on one core with AVX2, and include checking a truck of 200. Its
+If even one symbol differs from the rest, the pass isn't blank. It's treated like any other, and a low
+least agreement can suggest its head by chance.
+
+## The calls
+
+| Call | What it does |
+|-|-|
+| `Format(symbol_count, max_number)` | Describes the tags. You can leave out `max_number`. |
+| `format.encode(number)` | Returns a tag's symbols. |
+| `format.shortlist(reading, threshold)` | Returns the `candidates`, best first, and the `threshold` that they meet. Each has a `number` and an `agreement`. You can leave out `threshold`. |
+| `format.threshold()` | Returns the default threshold. |
+| `format.lowest_threshold(reading)` | Returns the reading's own lowest threshold. |
+| `shortlist.check(consignment)` | Returns a `verdict`, and the candidates `on_consignment` and `outside_consignment`. |
+| `format.call_roll(consignment, heads, threshold, least_agreement)` | Returns `reports`, `animals`, `doubtful_heads`, `is_balanced` and `suggestions` for a whole truck. You can leave out `threshold`, `least_agreement` or both. |
+
+A call that's refused fails with an `eartag.Problem`, which says what would be accepted. A roll call
+wraps that in an `eartag.RefusedPass`.
+
+## Speed
+
+With 15-digit numbers, a reading takes 3 µs for 32 symbols, 6 µs for 64, 16 µs for 128 and 50 µs for 256.
+Those times are from bench/main.stet, on one core with AVX2, and include checking a truck of 200. Its
 slowest case, a two-byte number in 256 symbols, takes about 0.1 ms.
 
-A threshold is high enough if it's above k (see below), and the pairs of whole numbers i, j ≥ 0 with
-i + (k − 1)j below it outnumber the readable symbols. That's Sudan's condition.
-
-Report a symbol that you can't read as `none`, since gaps allow a lower threshold. With just 16
-symbols left, `format.shortlist(reading, format.lowest_threshold(reading))` needs 12 to be right.
-A threshold below the lowest is refused.
-
-A roll call with no stated threshold reads no pass below the format's **floor**. That's the higher of 5
-and 2k − 1, or the default threshold if that's lower. So with 64 symbols it's 5 for numbers up to 999, and
-13 for 15 digits. A scrap with fewer symbols left identifies nobody, though it may be suggested. **The
-floor makes a wrong animal rarer without ruling one out,** above all on very short tags, where it can be
-as low as k + 1. It doesn't apply to a stated threshold, or to a call on a single reading.
-
-An animal whose tag falls below the threshold isn't a candidate. So if the reader picks up enough of
-a neighbor's tag and too little of the animal's own, it's the neighbor that is identified.
-
-## The tag
-
-Let k be the count of bytes in `max_number`, or 2 if that's more. The number's k bytes, most
-significant first, are b₀ to bₖ₋₁. The symbol at position x, counting from 0, is
-
-    b₀ + b₁x + … + bₖ₋₁xᵏ⁻¹ + xᵏ
-
-in GF(256) with the modulus 0x11d. A tag needs more than k symbols, and a threshold is always above
-k. The last term means that no tag has the same symbol more than k times, so one that's worn blank
-matches nobody.
-
-Choose `max_number` with room to grow. If you raise it enough to change k, the tags that are already
-in ears can only be read with the old format.
-
-## Faulty readers
-
-A fault that changes every symbol in the same way can turn one animal's tag into another's. If that
-one is on the truck, **the wrong animal can be identified.** With `Format(64, max_number: 999)`:
-
-| Fault | The tag of | Is identified as |
-|-|-:|-:|
-| The lowest bit is stuck at 1 | 533 | 789 |
-| The tag is read backward | 222 | 478 |
-| The first symbol is dropped, and the rest move up | 2 | 770 |
-
-The first two readings are the other tag in all 64 symbols, so no decoder could tell. The reader has
-to find the tag's start and direction, and test itself for stuck bits. The risk is greatest with a
-small `max_number`, where the other number is likelier to be a real animal's, and with a short tag.
-Give 15-digit numbers at least 18 symbols, so that the default threshold is 13 or more and the limit
-on stuck bits below applies. In a roll call, the floor then keeps that limit on torn passes too, unless
-you state a threshold below it.
+A truck of 1,000 animals and 1,000 heads, with three passes of 64 symbols each, takes under a second at
+any least agreement. **That's promised only for optimized native builds,** and JavaScript or `--dev` can
+take several seconds. bench/roll.stet measures about 20 ms if the truck balances, and 200 to 400 ms if no
+head is identified. The time grows with the count of heads times the count of animals. At a low least
+agreement, so does the memory.
 
 ## What's proved
 
@@ -248,11 +292,7 @@ They're proved of the real code, down to its field arithmetic, and `stet prove -
   that the formula above gives.
 - The best agreement comes first, and then the lowest number.
 - A tag that isn't worn gives its own number and no other, at the default threshold.
-- If all the readable symbols are the same, the shortlist is empty, and no number agrees in more
-  than k places.
-- If the only damage is gaps and one stuck bit, and the threshold is at least 2k − 1, then any other
-  candidate is at least 256ᵏ⁻¹ away from the animal's number. For 15-digit numbers, that's a threshold
-  of 13 and a distance of 281 trillion. The animal's own number may still miss the threshold.
+- The limit on stuck bits holds for every shortlist whose threshold is at least 2k − 1.
 
 **Thresholds**
 - A shortlist has the threshold that you stated, or else the default, and never another.
@@ -287,8 +327,6 @@ They're proved of the real code, down to its field arithmetic, and `stet prove -
   The refusal names the first such head and pass, and the size or lowest threshold that it needs.
 - With no threshold stated, the limit on stuck bits holds for every pass, in each format whose default
   threshold is at least 2k − 1. A nearer candidate can only come from a pass with other damage.
-- A head whose passes are all blank has no candidates, and is never suggested.
-- Adding a blank pass to a head changes nothing in a roll, unless the call is then refused.
 
 **Suggestions**
 - An open head is suggested as an open animal exactly when all of these hold:
@@ -303,6 +341,11 @@ They're proved of the real code, down to its field arithmetic, and `stet prove -
 - The least agreement changes nothing in a roll but its suggestions, and changes no refusal.
 - Lowering it only adds suggestions. None that a higher one gives is lost or changed.
 
+**Blank passes**
+- A blank reading agrees with any number in at most k places, and its shortlist is empty.
+- A head whose passes are all blank has no candidates, and is never suggested.
+- Adding a blank pass to a head changes nothing in a roll, unless the call is then refused.
+
 **Tags and formats**
 - `encode` follows the formula above, and refuses just the numbers outside the format's range.
 - A format is refused exactly when `max_number` is negative, or it has k symbols or fewer, or more
@@ -314,29 +357,44 @@ proved never to fail.
 ### Where the proofs stop
 
 - The claims spell out the formula, Sudan's condition, the floor and a stuck bit in definitions.stet, using
-  `times`, `value_at` and `term_count` from algebra/. That those say what this page does is for a
-  reader to check. Tests pin a known tag, and the thresholds in the table.
-- They say which pairs end up suggested, without going through the repeated steps of "Calling the
-  roll". That those steps give the same pairs is only tested, against a slow version that takes them.
+  `times`, `value_at` and `term_count` from algebra/. The laws in proved.stet add a few terms of their own.
+  A reader has to check that those all say what this page does. Tests pin a known tag, and the thresholds
+  in the table.
+- They say which pairs end up suggested, without going through the repeated steps of "Suggestions".
+  That those steps give the same pairs is only tested, against a slow version that takes them.
 - They say that an identified or suggested animal's tag fits the reading, and not that it's the animal
   at the reader. A neighbor's tag can be picked up, a tag can fit by chance, and a reader can be faulty.
   So a truck can balance with a stray aboard, if its own number isn't a candidate, or is a weaker one than
   the listed animal.
 - The limit on stuck bits needs a threshold of 2k − 1. It doesn't cover a lower one that you state, a tag
   so short that its default is lower, or suggestions.
-- A pass is only blank if it doesn't read two different symbols. With one stray symbol, it's treated like
-  any other pass, and a low least agreement can suggest its head by chance.
 - They don't limit time or memory, and don't cover running out of memory.
 
 ## What's only tested
 
-- The wording of each `Problem`, and of a `RefusedPass`.
-- That `max_number` allows exactly 15 digits by default.
-- The three examples of faulty readers, and the crowded reader that swaps two heads.
-- That the optimized build's vector instructions give the same answers. test/optimized.sh runs all the
-  tests that way, on whichever processor it finds.
-- That a reading takes milliseconds. test/importer.sh allows 3 ms for one in the slowest format. The
-  times in the table are only measured.
-- That a roll call of 1,000 animals and 1,000 heads takes under a second, in an optimized native build.
-  test/large_truck.sh tries five trucks, at least agreements of 9, 1 and the two extremes.
-- That this page's roll calls print what's shown, in test/readme.sh.
+- Tests check the wording of each `Problem`, and of a `RefusedPass`.
+- They check that `max_number` allows exactly 15 digits by default.
+- They try the three examples of faulty readers, and the crowded reader that swaps two heads.
+- test/optimized.sh checks that the optimized build's vector instructions give the same answers. It runs
+  all the tests that way, on whichever processor it finds.
+- test/importer.sh checks that a reading takes milliseconds, and allows 3 ms for one in the slowest format.
+  The times under "Speed" are only measured.
+- test/large_truck.sh checks that a roll call of 1,000 animals and 1,000 heads takes under a second, in an
+  optimized native build. It tries five trucks, at least agreements of 9, 1 and the two extremes.
+- test/readme.sh checks that every example on this page prints what's shown.
+
+## Working on the package
+
+A change has to pass `stet prove --thorough`, and then `stet test --thorough --scripts`. NOTES.md lists the
+rules that it has to keep.
+
+| Where | What's there |
+|-|-|
+| eartag.stet | It has the formats, and encodes and shortlists tags by the arithmetic in algebra/. |
+| thresholds.stet | It decides which threshold applies when. |
+| consignment.stet, roll.stet | They give the verdicts, for one reading and for a whole truck. |
+| suggestions.stet, sweep.stet | The first finds the open pairs, and the second picks the suggestions. |
+| definitions.stet | It defines the terms that the public claims use. |
+| proved.stet, proofs/ | The first states the laws about several calls, and the second has the lemmas. |
+| tests/ | The tests are filed by subject. They share helpers.tests, and the slow models in plain.tests and plain_roll.tests. |
+| test/ | These scripts build and run whole programs. |

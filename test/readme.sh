@@ -1,5 +1,6 @@
 #!/bin/sh
-# Runs README.md's roll calls in a new program that imports the package. Each has to print what's shown.
+# Runs each of README.md's examples in a new program that imports the package. An example is a block
+# of Stet, and it has to print the block of text that comes next.
 set -eu
 
 package=$PWD
@@ -7,19 +8,24 @@ folder=$(mktemp -d)
 trap 'rm -rf "$folder"' EXIT
 cd "$folder"
 
-# Prints the section's block of code that's marked with this language.
+# Prints the block that's marked with language $1, in example number $2.
 block() {
-  sed -n "/^## $section/,/^## /p" "$package/README.md" | sed -n "/^\`\`\`$1\$/,/^\`\`\`\$/p" | sed '1d;$d'
+  awk -v fence="\`\`\`$1" -v wanted="$2" '
+    $0 == "```stet" { example++ }
+    $0 == "```" { inside = 0 }
+    inside { print }
+    $0 == fence && example == wanted { inside = 1 }
+  ' "$package/README.md"
 }
 
 stet new . tool empty > /dev/null
 stet add "$package" sale/eartag > /dev/null
 rm -f src/*.tests
-for section in 'Calling the roll' 'Setting the least agreement'; do
-  block stet > src/main.stet
-  block text > expected.txt
-  [ -s expected.txt ]
-  stet build --dev -o roll
-  ./roll > actual.txt
+count=$(grep -c '^```stet$' "$package/README.md")
+for example in $(seq "$count"); do
+  block stet "$example" > src/main.stet
+  block text "$example" > expected.txt
+  [ -s expected.txt ] || { echo "Example $example doesn't show what it prints."; exit 1; }
+  stet run src/main.stet > actual.txt
   diff expected.txt actual.txt
 done
