@@ -61,9 +61,7 @@ fn PairTally.overlaps(self, pair: Pair) -> Bool {
 
 // Whether one of the pairs shares neither its head nor its animal with any of the others.
 fn PairTally.has_alone(self, pair: Pair) -> Bool {
-  claim if has_no_repeats(@pairs) and @pairs.has(pair) { result == is_alone(pair, @pairs) } by {
-    counted_once_is_alone(pair, @pairs)
-  }
+  claim if has_no_repeats(@pairs) and @pairs.has(pair) { result == is_alone(pair, @pairs) }
 
   not @by_head.repeated.has(pair.head) and not @by_animal.repeated.has(pair.animal)
 }

@@ -167,11 +167,11 @@ proof fn same_roll(a: Side, b: Side) {
   claim a.suggestions_move(level, b) and b.suggestions_move(level, a)
   claim a.roll.doubtful_heads.is_empty() == b.roll.doubtful_heads.is_empty()
 
-  prove b.is_like(a)
   prove every n in 0..a.to.size { a.roll.reports[n] == b.roll.reports[a.to[n]] } by {
     same_report(n, a, b)
   }
 
+  // A doubtful head on either side is doubtful on the other.
   if a.roll.doubtful_heads.first() is some(n) { prove b.roll.doubtful_heads.has(a.to[n]) }
   if b.roll.doubtful_heads.first() is some(n) { prove a.roll.doubtful_heads.has(b.to[n]) }
 
@@ -183,6 +183,7 @@ proof fn same_roll(a: Side, b: Side) {
     heads_of_animal_move(a.roll.animals[at], b.roll.animals[at], a, b)
   }
 
+  // Each side's open pairs are open in the other.
   open_pairs_move(a, b)
   open_pairs_move(b, a)
   same_suggestions(level, a, b)
@@ -220,7 +221,6 @@ proof fn same_roll_in_place(
     side = Side { format, truck, heads, threshold, least_agreement: least, roll, to }
     same_roll(side, Side { ..side, heads: other_heads, least_agreement: other_least, roll: other })
     prove roll.reports == other.reports
-    prove every pair: Pair { moved(pair, to) == pair }
     prove every at, animal in roll.animals { animal == other.animals[at] } by {
       same_members_sorted(animal.heads, other.animals[at].heads, (x, y) => x < y)
     }
@@ -346,6 +346,7 @@ proof fn same_suggestions(level: Int, a: Side, b: Side) {
     prove every pair in b.roll.suggestions {
       if pair.agreement == level { a.roll.suggestions.has(moved(pair, b.to)) }
     } by {
+      // This is the same lemma, with the sides swapped.
       suggestion_moves(pair, b, a)
     }
   }

@@ -44,13 +44,6 @@ spec fn is_alone(pair: Pair, pairs: [Pair]) -> Bool {
   every other in pairs { other == pair or not other.overlaps(pair) }
 }
 
-proof fn counted_once_is_alone(pair: Pair, pairs: [Pair]) {
-  require has_no_repeats(pairs), pairs.has(pair)
-  claim (pairs.count(other => other.head == pair.head) <= 1
-      and pairs.count(other => other.animal == pair.animal) <= 1)
-    == is_alone(pair, pairs)
-}
-
 // Every winner so far is better than this level, so a pair that overlaps one is closed by it.
 proof fn equals_are_open(
   level: Int,
@@ -69,8 +62,6 @@ proof fn equals_are_open(
     equals.has(pair)
       == (pairs.has(pair) and pair.agreement == level and not pair.is_closed_by(winners))
   }
-
-  prove every pair in winners { pair.agreement > level }
 }
 
 proof fn sweep_moves_down(
